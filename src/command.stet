@@ -1,0 +1,45 @@
+// Reads a line as a command.
+import ./equipment { Equipment, Id, Kind, Port }
+import ./refusal { Refusal }
+
+pub type Command = add(Equipment)
+
+pub fn parse(line: [u8]) -> Command fails Refusal {
+  // Every valid field is ASCII, so a byte that's replaced here is refused either way.
+  text = line.utf8_lossy()
+  fields = text.split(' ').list()
+  parsed = match fields[0] {
+    "ADD" => parse_add(arguments(fields, 4))
+    else => fail Refusal.unknown_command
+  }
+
+  parsed else fail Refusal.bad_argument
+}
+
+// Returns the fields after the command's word, of which there have to be exactly `count`.
+fn arguments(fields: [Str], count: Size) -> [Str] fails Refusal {
+  if fields.size - 1 < count { fail Refusal.missing_argument }
+  if fields.size - 1 > count { fail Refusal.bad_argument }
+  fields[1..]
+}
+
+fn parse_add(fields: [Str]) -> Command? {
+  :add(Equipment {
+    id: try Id.of(fields[0]),
+    kind: try Kind.from_name(fields[1]),
+    address: try parse_address(fields[2]),
+    port: try Port.of(try parse_number(fields[3])),
+  })
+}
+
+fn parse_address(text: Str) -> [u8; 4]? {
+  [a, b, c, d] = text.split('.').list() else return none
+  [try parse_byte(a), try parse_byte(b), try parse_byte(c), try parse_byte(d)]
+}
+
+fn parse_byte(text: Str) -> u8? { u8.of(try parse_number(text)) }
+
+fn parse_number(text: Str) -> Int? {
+  if text.size > 1 and text.starts_with("0") { return none }
+  text.parse_digits(10)
+}

@@ -1,0 +1,36 @@
+test "ADD takes each field up to its limits" {
+  expect parse("ADD a-1 pump 0.10.200.255 65535")
+    == :add(Equipment { id: "a-1", kind: :pump, address: [0, 10, 200, 255], port: 65_535 })
+  expect parse("ADD {"z".repeat(40)} probe 0.0.0.0 1") is :add(_)
+}
+
+test "a line that doesn't begin with a command's word is unknown" {
+  expect parse(
+    each("", " ", " ADD a probe 1.2.3.4 5", "add a probe 1.2.3.4 5", "ADD\r", "ADD\ta")
+  ) fails :unknown_command
+  expect parse([0xff, ' ', 'a']) fails :unknown_command
+}
+
+test "too few fields are reported before a bad one, and empty fields count" {
+  expect parse(each("ADD", "ADD ", "ADD   ", "ADD ! ! !")) fails :missing_argument
+  expect parse(
+    each("ADD    ", "ADD a probe 1.2.3.4 ", "ADD a probe 1.2.3.4 5 ")
+  ) fails :bad_argument
+  expect parse(concat(["ADD ", [0xe2], " ", [0xf0, 0x9f], " a b"])) fails :bad_argument
+}
+
+test "a field of the wrong form or range is refused" {
+  for id in ["", "-", "-a", "a-", "A", "a_b", "a.b", "é"] {
+    expect parse("ADD {id} probe 1.2.3.4 5") fails :bad_argument
+  }
+
+  expect parse("ADD {"z".repeat(41)} probe 1.2.3.4 5") fails :bad_argument
+  for kind in ["", "Probe", "pumps"] { expect parse("ADD a {kind} 1.2.3.4 5") fails :bad_argument }
+  for address in ["1.2.3", "1.2.3.4.5", "1.2.3.", "1.2.3.256", "1.02.3.4", "+1.2.3.4"] {
+    expect parse("ADD a probe {address} 5") fails :bad_argument
+  }
+
+  for port in ["0", "65536", "080", "+80", "-1", "8_0", "99999999999999999999"] {
+    expect parse("ADD a probe 1.2.3.4 {port}") fails :bad_argument
+  }
+}

@@ -1,0 +1,86 @@
+// These tests run the real main on a simulated network and clock.
+import tasks
+import server/scenarios { checkpoint, close, send_sigterm, write_bytes }
+
+fn with_server(scenario: fn()) { scenarios.run(main, scenario) }
+
+// Sends text on the named connection, which stays open, and returns what arrives within a second.
+fn send(connection: Str, text: Str) -> Text {
+  write_bytes(connection, text, 1s).bytes().utf8_lossy()
+}
+
+test "each line gets one reply, and a failure leaves the connection open" with scenarios {
+  with_server(() => {
+    expect send("hub", "\nADD\r\nADD a probe 1.2.3.4 5\r\r\n")
+      == "ERR unknown-command\nERR missing-argument\nERR bad-argument\n"
+    expect send("hub", "ADD a probe 1.2") == ""
+    expect send("hub", ".3.4 5\r\n").starts_with("OK")
+    expect send("other", "ADD a pump 5.6.7.8 9\n") == "ERR duplicate\n"
+  })
+}
+
+test "a line holds 18005 bytes, not counting its end" with scenarios {
+  with_server(() => {
+    end = each("\n", "\r\n")
+    expect send("hub", "x".repeat(18_005) + end) == "ERR unknown-command\n"
+    expect send("hub", "x".repeat(18_006) + end) == "ERR too-long\n"
+
+    // The line's end may arrive in pieces.
+    expect send("hub", "x".repeat(18_005) + "\r") == ""
+    expect send("hub", "\n") == "ERR unknown-command\n"
+
+    // A long line isn't answered until it ends, and none of it is read as a command.
+    expect send("hub", "x".repeat(50_000)) == ""
+    expect send("hub", "ADD a probe 1.2.3.4 5{end}ADD\n") == "ERR too-long\nERR missing-argument\n"
+  })
+}
+
+test "an unfinished line is discarded at disconnect" with scenarios {
+  with_server(() => {
+    expect send("hub", "ADD a probe 1.2.3.4 5") == ""
+    close("hub")
+    expect send("other", "ADD a probe 1.2.3.4 5\n").starts_with("OK")
+  })
+}
+
+test "only one of the clients that add an id at once gets it" with scenarios {
+  with_server(() => {
+    replies = simulate(
+      only: [],
+      () => tasks.map_index(3, i => send("client-{i}", "ADD a probe 10.0.0.{i} 80\n")),
+    )
+    expect replies.count(reply => reply.starts_with("OK")) == 1
+    expect replies.count(reply => reply == "ERR duplicate\n") == 2
+  })
+}
+
+test "one connection may add 64 devices, and a duplicate is reported before full" with scenarios {
+  with_server(() => {
+    for i in 0..64 {
+      expect send("hub", "ADD d{i} probe 10.0.0.1 80\n").starts_with("OK")
+    }
+
+    expect send("hub", "ADD d64 probe 10.0.0.1 80\n") == "ERR full\n"
+    expect send("hub", "ADD d0 probe 10.0.0.1 80\n") == "ERR duplicate\n"
+  })
+}
+
+test "a connection that begins as HTTP is closed before its commands run" with scenarios {
+  with_server(() => {
+    reply = write_bytes("browser", "POST / HTTP/1.1\r\n\r\nADD a probe 1.2.3.4 5\n", 1s)
+    expect reply.bytes() == "" and reply.is_closed()
+    expect send("hub", "ADD a probe 1.2.3.4 5\n").starts_with("OK")
+    expect send("hub", "POST / HTTP/1.1\n") == "ERR unknown-command\n"
+  })
+}
+
+test "a shutdown doesn't wait for an idle client" with scenarios {
+  with_server(() => {
+    expect send("hub", "\n") == "ERR unknown-command\n"
+    since = checkpoint()
+    send_sigterm()
+    expect since.exit_codes() == [0]
+    elapsed_ms = checkpoint().at - since.at
+    expect elapsed_ms < 1000
+  })
+}

@@ -1,0 +1,40 @@
+// Handles one connection: it reads each line, runs its command, and sends the reply.
+import shared_state { SharedState }
+import server/listener
+import ./command { Command }
+import ./responder { Responder }
+
+const max_line_size = 18_005
+
+// Each command runs on a draft, so one that fails or panics leaves the state as it was.
+pub shared port Shared = SharedState<Responder>
+
+pub const options: listener.Options = listener.Options {
+  files_per_connection: 0,
+  memory_per_connection: 64 << 10,
+}
+
+pub fn handle_connection(edit connection: listener.Connection) {
+  loop {
+    connection.mark_idle()  // A shutdown doesn't wait for a connection that is between requests.
+    line = connection.read_line(max_line_size) catch :too_long {
+      connection.skip_line()
+      connection.send("ERR too-long\n")
+      continue
+    }
+
+    connection.send("{reply_to(line)}\n")
+  }
+}
+
+fn reply_to(line: [u8]) -> Text {
+  run(command.parse(line)) catch refusal { "ERR {refusal.code}" }
+}
+
+fn run(request: Command) -> Text {
+  match request {
+    :add(equipment) => shared_state.change(Shared, (state, _) => state.add(equipment))
+  }
+
+  "OK"
+}
