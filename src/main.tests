@@ -84,3 +84,26 @@ test "a shutdown doesn't wait for an idle client" with scenarios {
     expect elapsed_ms < 1000
   })
 }
+
+// The packets of the spec's examples, with a line for the header and for each entry.
+const probe_of_a = "000000000002000000030000"
+  + "0161055f74616e6b045f746370056c6f63616c0000ff8001"
+  + "0161056c6f63616c0000ff8001"
+  + "0161055f74616e6b045f746370056c6f63616c000021000100000078000f0000000000500161056c6f63616c00"
+  + "0161055f74616e6b045f746370056c6f63616c000010000100001194000b0a6b696e643d70726f6265"
+  + "0161056c6f63616c00000100010000007800040a000005"
+
+const probe_of_b = "000000000002000000030000"
+  + "0162055f74616e6b045f746370056c6f63616c0000ff8001"
+  + "0162056c6f63616c0000ff8001"
+  + "0162055f74616e6b045f746370056c6f63616c000021000100000078000f0000000000500162056c6f63616c00"
+  + "0162055f74616e6b045f746370056c6f63616c000010000100001194000a096b696e643d70756d70"
+  + "0162056c6f63616c00000100010000007800040a000006"
+
+test "the spec's examples" with scenarios {
+  with_server(() => {
+    expect send("hub", "ADD a probe 10.0.0.5 80\n") == "OK M:{probe_of_a}\n"
+
+    expect send("hub", "ADD b pump 10.0.0.6 80\n") == "OK M:{probe_of_b}\n"
+  })
+}

@@ -2,6 +2,7 @@
 import shared_state { SharedState }
 import server/listener
 import ./command { Command }
+import ./outgoing { Transmission }
 import ./responder { Responder }
 
 const max_line_size = 18_005
@@ -33,8 +34,12 @@ fn reply_to(line: [u8]) -> Text {
 
 fn run(request: Command) -> Text {
   match request {
-    :add(equipment) => shared_state.change(Shared, (state, _) => state.add(equipment))
+    :add(equipment) => transmit(shared_state.change(Shared, (state, _) => state.add(equipment)))
   }
+}
 
-  "OK"
+fn transmit(packets: [Transmission]) -> Text {
+  var reply = "OK"
+  for packet in packets { reply.add(" {packet.field()}") }
+  reply
 }

@@ -1,0 +1,33 @@
+// The parts of a DNS packet.
+
+// A name as it's written without pointers: each label after its length, and then a zero.
+pub type Name = List<u8>
+
+pub const type_a: u16 = 1
+pub const type_ptr: u16 = 12
+pub const type_txt: u16 = 16
+pub const type_srv: u16 = 33
+pub const type_any: u16 = 255
+
+pub const class_internet: u16 = 1
+
+// In a question's class this bit asks for unicast, and in a record's it's the cache-flush bit.
+pub const class_top_bit: u16 = 0x8000
+
+pub data Question { name: Name, record_type: u16, wants_unicast: Bool }
+
+// A record of class 1. A name in its data has no pointers.
+pub data Record { name: Name, record_type: u16, ttl: u32, data: List<u8> }
+
+// Returns a name that's written with dots, such as "a.local".
+pub fn name_of(dotted: Str) -> Name {
+  var name = List<u8>()
+  for label in dotted.split('.') { name.extend(with_length(label)) }
+  name.push(0)
+  name
+}
+
+// Returns `text` after a byte that gives its length.
+pub fn with_length(text: Str) -> List<u8> { concat([[u8(text.size)], text]) }
+
+expect name_of("a.local") == concat([[1], "a", [5], "local", [0]])

@@ -1,0 +1,50 @@
+// The names and records that a device has under one label (R1), and the packets that carry them.
+import ./dns { Name, Question, Record }
+import ./equipment { Equipment }
+import ./outgoing
+
+const service = "_tank._tcp.local"
+const long_ttl: u32 = 4500
+const short_ttl: u32 = 120
+
+pub type Identity {
+  pub readonly label: Text,
+  pub readonly instance_name: Name,
+  pub readonly host_name: Name,
+  pub readonly records: [Record; 4],  // PTR, SRV, TXT and A, in that order
+}
+
+pub fn Identity.new(equipment: Equipment, label: Str) -> Identity {
+  instance_name = dns.name_of("{label}.{service}")
+  host_name = dns.name_of("{label}.local")
+  location = concat([[0, 0, 0, 0], equipment.port.be_bytes(), host_name])
+  description = dns.with_length("kind={equipment.kind.name}")
+  records = [
+    Record {
+      name: dns.name_of(service),
+      record_type: dns.type_ptr,
+      ttl: long_ttl,
+      data: instance_name,
+    },
+    Record { name: instance_name, record_type: dns.type_srv, ttl: short_ttl, data: location },
+    Record { name: instance_name, record_type: dns.type_txt, ttl: long_ttl, data: description },
+    Record {
+      name: host_name,
+      record_type: dns.type_a,
+      ttl: short_ttl,
+      data: copy equipment.address[..],
+    },
+  ]
+  Identity { label, instance_name, host_name, records }
+}
+
+// The records at the device's own two names. The PTR's name is shared by every device.
+fn Identity.unique_records(self) -> [Record] { @records[1..] }
+
+pub fn Identity.probe(self) -> List<u8> {
+  questions = [
+    Question { name: @instance_name, record_type: dns.type_any, wants_unicast: true },
+    Question { name: @host_name, record_type: dns.type_any, wants_unicast: true },
+  ]
+  outgoing.probe(questions, @unique_records())
+}
