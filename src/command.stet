@@ -1,20 +1,27 @@
 // Reads a line as a command.
+import ./device { Elapsed }
 import ./equipment { Equipment, Id, Kind, Port }
 import ./refusal { Refusal }
 
-pub type Command = add(Equipment)
+pub type Command = add(Equipment) | tick(Elapsed) | status(Id)
 
 pub fn parse(line: [u8]) -> Command fails Refusal {
   // Every valid field is ASCII, so a byte that's replaced here is refused either way.
   text = line.utf8_lossy()
-  fields = text.split(' ').list()
-  parsed = match fields[0] {
-    "ADD" => parse_add(arguments(fields, 4))
+  parse_fields(text.split(' ').list()) else fail Refusal.bad_argument
+}
+
+// Returns none if a field has the wrong form or range.
+fn parse_fields(fields: [Str]) -> Command? fails Refusal {
+  match fields[0] {
+    "ADD" => :add(try parse_equipment(arguments(fields, 4)))
+    "TICK" => :tick(try Elapsed.of(try parse_number(only_argument(fields))))
+    "STATUS" => :status(try Id.of(only_argument(fields)))
     else => fail Refusal.unknown_command
   }
-
-  parsed else fail Refusal.bad_argument
 }
+
+fn only_argument(fields: [Str]) -> Str fails Refusal { arguments(fields, 1)[0] }
 
 // Returns the fields after the command's word, of which there have to be exactly `count`.
 fn arguments(fields: [Str], count: Size) -> [Str] fails Refusal {
@@ -23,13 +30,13 @@ fn arguments(fields: [Str], count: Size) -> [Str] fails Refusal {
   fields[1..]
 }
 
-fn parse_add(fields: [Str]) -> Command? {
-  :add(Equipment {
+fn parse_equipment(fields: [Str]) -> Equipment? {
+  Equipment {
     id: try Id.of(fields[0]),
     kind: try Kind.from_name(fields[1]),
     address: try parse_address(fields[2]),
     port: try Port.of(try parse_number(fields[3])),
-  })
+  }
 }
 
 fn parse_address(text: Str) -> [u8; 4]? {

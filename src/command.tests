@@ -34,3 +34,12 @@ test "a field of the wrong form or range is refused" {
     expect parse("ADD a probe 1.2.3.4 {port}") fails :bad_argument
   }
 }
+
+test "TICK takes up to a day, and STATUS takes an id" {
+  expect parse("TICK 0") == :tick(0)
+  expect parse("TICK 86400000") == :tick(86_400_000)
+  expect parse("STATUS a") == :status("a")
+  expect parse(each("TICK", "STATUS")) fails :missing_argument
+  expect parse(each("TICK ", "TICK 86400001", "TICK 00", "TICK -0", "TICK 1 1")) fails :bad_argument
+  expect parse(each("STATUS ", "STATUS A", "STATUS a b")) fails :bad_argument
+}

@@ -48,3 +48,5 @@ pub fn Identity.probe(self) -> List<u8> {
   ]
   outgoing.probe(questions, @unique_records())
 }
+
+pub fn Identity.announcement(self) -> List<u8> { outgoing.response(@records) }

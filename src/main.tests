@@ -65,6 +65,16 @@ test "one connection may add 64 devices, and a duplicate is reported before full
   })
 }
 
+test "ticks from several clients take effect one at a time" with scenarios {
+  with_server(() => {
+    _ = send("hub", "ADD a probe 10.0.0.5 80\n")
+    replies = simulate(only: [], () => tasks.map_index(5, i => send("client-{i}", "TICK 1000\n")))
+    expect replies.count(reply => reply == "OK M:{probe_of_a}\n") == 2
+    expect replies.count(reply => reply == "OK M:{announcement_of_a}\n") == 2
+    expect send("hub", "STATUS a\nSTATUS b\n") == "OK a live -\nERR not-found\n"
+  })
+}
+
 test "a connection that begins as HTTP is closed before its commands run" with scenarios {
   with_server(() => {
     reply = write_bytes("browser", "POST / HTTP/1.1\r\n\r\nADD a probe 1.2.3.4 5\n", 1s)
@@ -93,6 +103,12 @@ const probe_of_a = "000000000002000000030000"
   + "0161055f74616e6b045f746370056c6f63616c000010000100001194000b0a6b696e643d70726f6265"
   + "0161056c6f63616c00000100010000007800040a000005"
 
+const announcement_of_a = "000084000000000400000000"
+  + "055f74616e6b045f746370056c6f63616c00000c00010000119400140161055f74616e6b045f746370056c6f63616c00"
+  + "0161055f74616e6b045f746370056c6f63616c000021800100000078000f0000000000500161056c6f63616c00"
+  + "0161055f74616e6b045f746370056c6f63616c000010800100001194000b0a6b696e643d70726f6265"
+  + "0161056c6f63616c00000180010000007800040a000005"
+
 const probe_of_b = "000000000002000000030000"
   + "0162055f74616e6b045f746370056c6f63616c0000ff8001"
   + "0162056c6f63616c0000ff8001"
@@ -103,6 +119,9 @@ const probe_of_b = "000000000002000000030000"
 test "the spec's examples" with scenarios {
   with_server(() => {
     expect send("hub", "ADD a probe 10.0.0.5 80\n") == "OK M:{probe_of_a}\n"
+    expect send("hub", "TICK 250\n") == "OK M:{probe_of_a}\n"
+    expect send("hub", "TICK 5000\n") == "OK M:{probe_of_a}\n"
+    expect send("hub", "TICK 250\n") == "OK M:{announcement_of_a}\n"
 
     expect send("hub", "ADD b pump 10.0.0.6 80\n") == "OK M:{probe_of_b}\n"
   })

@@ -3,6 +3,7 @@ import codec
 import ./dns { Question, Record }
 
 const query_flags: u16 = 0x0000
+const response_flags: u16 = 0x8400
 
 pub type Transmission = multicast(List<u8>)
 
@@ -21,6 +22,15 @@ pub fn probe(questions: [Question], authority: [Record]) -> List<u8> {
   }
 
   for record in authority { put_record(edit packet, record, flushes_cache: false) }
+  packet
+}
+
+pub fn response(answers: [Record]) -> List<u8> {
+  var packet = header(response_flags, answers: answers.size)
+  for record in answers {
+    put_record(edit packet, record, flushes_cache: record.record_type != dns.type_ptr)
+  }
+
   packet
 }
 

@@ -1,19 +1,42 @@
 // The state that all connections share, and what each command does to it.
-import ./equipment { Equipment }
-import ./identity { Identity }
+import ./device { Device, Elapsed, Status }
+import ./equipment { Equipment, Id }
 import ./outgoing { Transmission }
 import ./refusal { Refusal }
 
 const max_devices = 64
 
 // The devices are in order of addition.
-pub type Responder { devices: List<Equipment> }
+pub type Responder { devices: List<Device> }
 
 pub fn Responder.new() -> Responder { Responder { devices: [] } }
 
 pub fn Responder.add(edit self, equipment: Equipment) -> List<Transmission> fails Refusal {
-  if @devices.any(device => device.id == equipment.id) { fail Refusal.duplicate }
+  if @devices.any(device => device.equipment.id == equipment.id) { fail Refusal.duplicate }
   if @devices.size >= max_devices { fail Refusal.full }
-  @devices.push(equipment)
-  [:multicast(Identity.new(equipment, equipment.id).probe())]
+  @devices.push(Device.new(equipment))
+  @run_due_steps()
+}
+
+pub fn Responder.tick(edit self, elapsed: Elapsed) -> List<Transmission> {
+  for edit device in @devices { device.pass_time(elapsed) }
+  @run_due_steps()
+}
+
+pub fn Responder.status(self, id: Id) -> Status fails Refusal {
+  @devices[@position_of(id)].status()
+}
+
+fn Responder.position_of(self, id: Id) -> Size fails Refusal {
+  @devices.find_where(device => device.equipment.id == id) else fail Refusal.not_found
+}
+
+// Runs at most one step of each device (R3).
+fn Responder.run_due_steps(edit self) -> List<Transmission> {
+  var sent = List<Transmission>()
+  for edit device in @devices {
+    if device.run_due_step() is some(packet) { sent.push(:multicast(packet)) }
+  }
+
+  sent
 }

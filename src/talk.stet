@@ -2,6 +2,7 @@
 import shared_state { SharedState }
 import server/listener
 import ./command { Command }
+import ./device { Status }
 import ./outgoing { Transmission }
 import ./responder { Responder }
 
@@ -35,6 +36,8 @@ fn reply_to(line: [u8]) -> Text {
 fn run(request: Command) -> Text {
   match request {
     :add(equipment) => transmit(shared_state.change(Shared, (state, _) => state.add(equipment)))
+    :tick(elapsed) => transmit(shared_state.change(Shared, (state, _) => state.tick(elapsed)))
+    :status(id) => describe(shared_state.read(Shared, state => state.status(id)))
   }
 }
 
@@ -42,4 +45,10 @@ fn transmit(packets: [Transmission]) -> Text {
   var reply = "OK"
   for packet in packets { reply.add(" {packet.field()}") }
   reply
+}
+
+fn describe(status: Status) -> Text {
+  state = if status.is_live { "live" } else { "probing" }
+  wait = status.wait_ms.map(ms => "{ms}") else "-"
+  "OK {status.label} {state} {wait}"
 }
