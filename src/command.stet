@@ -3,7 +3,7 @@ import ./device { Elapsed }
 import ./equipment { Equipment, Id, Kind, Port }
 import ./refusal { Refusal }
 
-pub type Command = add(Equipment) | tick(Elapsed) | status(Id)
+pub type Command = add(Equipment) | remove(Id) | tick(Elapsed) | status(Id)
 
 pub fn parse(line: [u8]) -> Command fails Refusal {
   // Every valid field is ASCII, so a byte that's replaced here is refused either way.
@@ -15,6 +15,7 @@ pub fn parse(line: [u8]) -> Command fails Refusal {
 fn parse_fields(fields: [Str]) -> Command? fails Refusal {
   match fields[0] {
     "ADD" => :add(try parse_equipment(arguments(fields, 4)))
+    "REMOVE" => :remove(try Id.of(only_argument(fields)))
     "TICK" => :tick(try Elapsed.of(try parse_number(only_argument(fields))))
     "STATUS" => :status(try Id.of(only_argument(fields)))
     else => fail Refusal.unknown_command

@@ -43,3 +43,9 @@ test "TICK takes up to a day, and STATUS takes an id" {
   expect parse(each("TICK ", "TICK 86400001", "TICK 00", "TICK -0", "TICK 1 1")) fails :bad_argument
   expect parse(each("STATUS ", "STATUS A", "STATUS a b")) fails :bad_argument
 }
+
+test "REMOVE takes an id" {
+  expect parse("REMOVE a") == :remove("a")
+  expect parse("REMOVE") fails :missing_argument
+  expect parse(each("REMOVE ", "REMOVE -a", "REMOVE a b")) fails :bad_argument
+}

@@ -50,3 +50,7 @@ pub fn Identity.probe(self) -> List<u8> {
 }
 
 pub fn Identity.announcement(self) -> List<u8> { outgoing.response(@records) }
+
+pub fn Identity.goodbye(self) -> List<u8> {
+  outgoing.response(@records.map(record => Record { ..record, ttl: 0 }))
+}

@@ -62,6 +62,8 @@ test "one connection may add 64 devices, and a duplicate is reported before full
 
     expect send("hub", "ADD d64 probe 10.0.0.1 80\n") == "ERR full\n"
     expect send("hub", "ADD d0 probe 10.0.0.1 80\n") == "ERR duplicate\n"
+    expect send("hub", "REMOVE d0\n") == "OK\n"
+    expect send("hub", "ADD d64 probe 10.0.0.1 80\n").starts_with("OK")
   })
 }
 
@@ -109,6 +111,12 @@ const announcement_of_a = "000084000000000400000000"
   + "0161055f74616e6b045f746370056c6f63616c000010800100001194000b0a6b696e643d70726f6265"
   + "0161056c6f63616c00000180010000007800040a000005"
 
+const goodbye_of_a = "000084000000000400000000"
+  + "055f74616e6b045f746370056c6f63616c00000c00010000000000140161055f74616e6b045f746370056c6f63616c00"
+  + "0161055f74616e6b045f746370056c6f63616c000021800100000000000f0000000000500161056c6f63616c00"
+  + "0161055f74616e6b045f746370056c6f63616c000010800100000000000b0a6b696e643d70726f6265"
+  + "0161056c6f63616c00000180010000000000040a000005"
+
 const probe_of_b = "000000000002000000030000"
   + "0162055f74616e6b045f746370056c6f63616c0000ff8001"
   + "0162056c6f63616c0000ff8001"
@@ -122,6 +130,7 @@ test "the spec's examples" with scenarios {
     expect send("hub", "TICK 250\n") == "OK M:{probe_of_a}\n"
     expect send("hub", "TICK 5000\n") == "OK M:{probe_of_a}\n"
     expect send("hub", "TICK 250\n") == "OK M:{announcement_of_a}\n"
+    expect send("hub", "REMOVE a\n") == "OK M:{goodbye_of_a}\n"
 
     expect send("hub", "ADD b pump 10.0.0.6 80\n") == "OK M:{probe_of_b}\n"
   })

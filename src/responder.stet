@@ -18,6 +18,11 @@ pub fn Responder.add(edit self, equipment: Equipment) -> List<Transmission> fail
   @run_due_steps()
 }
 
+pub fn Responder.remove(edit self, id: Id) -> List<Transmission> fails Refusal {
+  device = @devices.remove(@position_of(id))
+  if device.is_live() { [:multicast(device.identity.goodbye())] } else { [] }
+}
+
 pub fn Responder.tick(edit self, elapsed: Elapsed) -> List<Transmission> {
   for edit device in @devices { device.pass_time(elapsed) }
   @run_due_steps()

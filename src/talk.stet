@@ -36,6 +36,7 @@ fn reply_to(line: [u8]) -> Text {
 fn run(request: Command) -> Text {
   match request {
     :add(equipment) => transmit(shared_state.change(Shared, (state, _) => state.add(equipment)))
+    :remove(id) => transmit(shared_state.change(Shared, (state, _) => state.remove(id)))
     :tick(elapsed) => transmit(shared_state.change(Shared, (state, _) => state.tick(elapsed)))
     :status(id) => describe(shared_state.read(Shared, state => state.status(id)))
   }
