@@ -19,6 +19,11 @@ pub data Question { name: Name, record_type: u16, wants_unicast: Bool }
 // A record of class 1. A name in its data has no pointers.
 pub data Record { name: Name, record_type: u16, ttl: u32, data: List<u8> }
 
+// Returns where the name that ends a record's data begins, or none if the data is opaque.
+pub fn name_offset_in_data(record_type: u16) -> Size? {
+  if record_type == type_ptr { 0 } else if record_type == type_srv { 6 } else { none }
+}
+
 // Returns a name that's written with dots, such as "a.local".
 pub fn name_of(dotted: Str) -> Name {
   var name = List<u8>()

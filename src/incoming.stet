@@ -1,0 +1,123 @@
+// Reads the packets that the hub hears (R5), and leaves out what's ignored (R6).
+import ./dns { Name, Question, Record }
+
+const max_name_size = 255
+const max_label_size = 63
+const pointer_tag = 0xc0
+const pointer_offset_bits: u16 = 0x3fff
+const response_flag: u16 = 0x8000
+const opcode_and_error_flags: u16 = 0x780f
+const class_any: u16 = 255
+
+pub data Query { questions: List<Question>, known_answers: List<Record>, authority: List<Record> }
+
+// A response holds the records of all three sections.
+pub type Packet = query(Query) | response(List<Record>) | ignored
+
+pub data Malformed {}
+
+pub fn parse(bytes: [u8]) -> Packet fails Malformed {
+  var reader = Reader { bytes, at: 0 }
+  _ = reader.be16()  // The id has no effect.
+  flags = reader.be16()
+  question_count = reader.be16()
+  answer_count = reader.be16()
+  authority_count = reader.be16()
+  additional_count = reader.be16()
+
+  questions = reader.questions(question_count)
+  answers = reader.records(answer_count)
+  authority = reader.records(authority_count)
+  additional = reader.records(additional_count)
+
+  if (flags & opcode_and_error_flags) != 0 { return :ignored }
+  if (flags & response_flag) != 0 { return :response(answers + authority + additional) }
+  :query(Query { questions, known_answers: answers, authority })
+}
+
+type Reader { bytes: [u8], at: Int }
+
+fn Reader.questions(edit self, count: u16) -> List<Question> fails Malformed {
+  var questions = List<Question>()
+  for _ in 0..count {
+    name = @name()
+    record_type = @be16()
+    class = @be16()
+    if without_top_bit(class) == dns.class_internet or without_top_bit(class) == class_any {
+      wants_unicast = (class & dns.class_top_bit) != 0
+      questions.push(Question { name, record_type, wants_unicast })
+    }
+  }
+
+  questions
+}
+
+fn Reader.records(edit self, count: u16) -> List<Record> fails Malformed {
+  var records = List<Record>()
+  for _ in 0..count {
+    name = @name()
+    record_type = @be16()
+    class = without_top_bit(@be16())
+    ttl = @be32()
+    size = @be16()
+    data = @record_data(record_type, size)
+    if class == dns.class_internet { records.push(Record { name, record_type, ttl, data }) }
+  }
+
+  records
+}
+
+fn without_top_bit(class: u16) -> u16 { class & ~dns.class_top_bit }
+
+// Reads `size` bytes of data, and expands the name in it if its type has one.
+fn Reader.record_data(edit self, record_type: u16, size: u16) -> List<u8> fails Malformed {
+  name_offset = dns.name_offset_in_data(record_type) else return @next_bytes(size)
+  end = @at + size
+  fixed_part = @next_bytes(name_offset)
+  name = @name()
+  if @at != end { fail Malformed {} }
+  fixed_part + name
+}
+
+// Reads a name and expands its pointers. Each has to lead further back, so they can't form a loop.
+fn Reader.name(edit self) -> Name fails Malformed {
+  var name = List<u8>(), earliest = @at
+  var after_first_pointer: Int? = none
+  loop {
+    length = @bytes.get(@at) else fail Malformed {}
+    if length >= pointer_tag {
+      target = Int(@be16() & pointer_offset_bits)
+      if target >= earliest { fail Malformed {} }
+      if after_first_pointer is none { after_first_pointer = @at }
+      earliest = target
+      @at = target
+      continue
+    }
+
+    if length > max_label_size { fail Malformed {} }
+    name.extend(@next_bytes(1 + length))
+    if name.size > max_name_size { fail Malformed {} }
+    if length == 0 { break }
+  }
+
+  if after_first_pointer is some(end) { @at = end }
+  name
+}
+
+fn Reader.next_bytes(edit self, size: Size) -> List<u8> fails Malformed {
+  part = @bytes.slice(@at, @at + size) else fail Malformed {}
+  @at += size
+  copy part
+}
+
+fn Reader.be16(edit self) -> u16 fails Malformed {
+  number = @bytes.be16(@at) else fail Malformed {}
+  @at += 2
+  number
+}
+
+fn Reader.be32(edit self) -> u32 fails Malformed {
+  number = @bytes.be32(@at) else fail Malformed {}
+  @at += 4
+  number
+}
