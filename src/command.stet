@@ -1,9 +1,10 @@
 // Reads a line as a command.
+import codec
 import ./device { Elapsed }
 import ./equipment { Equipment, Id, Kind, Port }
 import ./refusal { Refusal }
 
-pub type Command = add(Equipment) | remove(Id) | tick(Elapsed) | status(Id)
+pub type Command = add(Equipment) | remove(Id) | receive(List<u8>) | tick(Elapsed) | status(Id)
 
 pub fn parse(line: [u8]) -> Command fails Refusal {
   // Every valid field is ASCII, so a byte that's replaced here is refused either way.
@@ -16,6 +17,7 @@ fn parse_fields(fields: [Str]) -> Command? fails Refusal {
   match fields[0] {
     "ADD" => :add(try parse_equipment(arguments(fields, 4)))
     "REMOVE" => :remove(try Id.of(only_argument(fields)))
+    "RECV" => :receive(try parse_hex(only_argument(fields)))
     "TICK" => :tick(try Elapsed.of(try parse_number(only_argument(fields))))
     "STATUS" => :status(try Id.of(only_argument(fields)))
     else => fail Refusal.unknown_command
@@ -43,6 +45,10 @@ fn parse_equipment(fields: [Str]) -> Equipment? {
 fn parse_address(text: Str) -> [u8; 4]? {
   [a, b, c, d] = text.split('.').list() else return none
   [try parse_byte(a), try parse_byte(b), try parse_byte(c), try parse_byte(d)]
+}
+
+fn parse_hex(text: Str) -> List<u8>? {
+  if text.is_empty() { none } else { codec.from_hex(text) }
 }
 
 fn parse_byte(text: Str) -> u8? { u8.of(try parse_number(text)) }

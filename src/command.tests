@@ -49,3 +49,9 @@ test "REMOVE takes an id" {
   expect parse("REMOVE") fails :missing_argument
   expect parse(each("REMOVE ", "REMOVE -a", "REMOVE a b")) fails :bad_argument
 }
+
+test "RECV takes pairs of hex digits in either case" {
+  expect parse("RECV 00aBFf") == :receive([0x00, 0xab, 0xff])
+  expect parse("RECV") fails :missing_argument
+  expect parse(each("RECV ", "RECV 0", "RECV 0g", "RECV 0x00", "RECV 00 00")) fails :bad_argument
+}

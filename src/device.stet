@@ -1,11 +1,17 @@
-// One device, as it probes for a label and then announces it.
+// One device, as it probes for a label, announces it and answers for it.
 //
 // Times are kept relative to now, so there's no clock to overflow.
+import ./dns { Record }
 import ./equipment { Equipment }
 import ./identity { Identity }
+import ./incoming { Query }
 
 const probe_gap_ms = 250
 const announcement_gap_ms = 1000
+
+// How soon a record may be multicast again (R10).
+const repeat_gap_ms = 1000
+const defense_gap_ms = 250  // when the query has an authority record
 
 // How far one TICK moves the clock, in milliseconds.
 pub type Elapsed = Int where 0 <= it <= 86_400_000
@@ -17,7 +23,13 @@ pub type Device {
   pub readonly equipment: Equipment,
   pub readonly identity: Frozen<Identity>,  // Frozen, since every command copies every device.
   pending: Pending? = Pending { step: :first_probe, wait_ms: 0 },
+
+  // How long ago each record was last multicast, counted only as far as the longest gap. A device
+  // announces every record as it goes live, so no history from before that is ever read.
+  multicast_ages_ms: [Int; 4] = [repeat_gap_ms; 4],
 }
+
+pub data Answers { multicast: List<Record> = [], unicast: List<Record> = [] }
 
 pub data Status { label: Text, is_live: Bool, wait_ms: Int? }
 
@@ -37,6 +49,7 @@ pub fn Device.status(self) -> Status {
 pub fn Device.pass_time(edit self, elapsed: Elapsed) {
   // The next gap counts from when a step runs, so it doesn't matter how overdue the step is.
   if edit @pending is some(pending) { pending.wait_ms = max(pending.wait_ms - elapsed, 0) }
+  for edit age in @multicast_ages_ms { age = min(age + elapsed, repeat_gap_ms) }
 }
 
 // Runs the next step if it's due, and returns the packet to multicast (R2).
@@ -47,7 +60,10 @@ pub fn Device.run_due_step(edit self) -> List<u8>? {
   @pending = pending_after(step)
   match step {
     :first_probe | :second_probe | :third_probe => @identity.probe()
-    :first_announcement | :second_announcement => @identity.announcement()
+    :first_announcement | :second_announcement => {
+      @multicast_ages_ms = [0; 4]
+      @identity.announcement()
+    }
   }
 }
 
@@ -57,4 +73,20 @@ table pending_after(step: Step) -> Pending? {
   :third_probe         => Pending { step: :first_announcement, wait_ms: probe_gap_ms }
   :first_announcement  => Pending { step: :second_announcement, wait_ms: announcement_gap_ms }
   :second_announcement => none
+}
+
+// Adds the records that this device sends in reply to a query (R8 and R10).
+pub fn Device.answer(edit self, query: Query, edit answers: Answers) {
+  if not @is_live() { return }
+  gap_ms = if query.authority.is_empty() { repeat_gap_ms } else { defense_gap_ms }
+  selected = @identity.records.filter(record => query.questions.any(asked => asked.selects(record)))
+  for record in selected {
+    edit age = @multicast_ages_ms[@identity.position_of(record)]
+    if query.questions.all(asked => asked.wants_unicast or not asked.selects(record)) {
+      answers.unicast.push(record)
+    } else if age >= gap_ms {
+      age = 0
+      answers.multicast.push(record)
+    }
+  }
 }

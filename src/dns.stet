@@ -19,6 +19,15 @@ pub data Question { name: Name, record_type: u16, wants_unicast: Bool }
 // A record of class 1. A name in its data has no pointers.
 pub data Record { name: Name, record_type: u16, ttl: u32, data: List<u8> }
 
+// Names match label by label, ignoring case (R7). A length is at most 63, so it's never taken for a
+// letter, and the labels needn't be taken apart.
+pub fn names_match(a: [u8], b: [u8]) -> Bool { a.equals_no_case_ascii(b) }
+
+pub fn Question.selects(self, record: Record) -> Bool {
+  (@record_type == record.record_type or @record_type == type_any)
+    and names_match(@name, record.name)
+}
+
 // Returns where the name that ends a record's data begins, or none if the data is opaque.
 pub fn name_offset_in_data(record_type: u16) -> Size? {
   if record_type == type_ptr { 0 } else if record_type == type_srv { 6 } else { none }

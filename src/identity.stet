@@ -38,6 +38,10 @@ pub fn Identity.new(equipment: Equipment, label: Str) -> Identity {
   Identity { label, instance_name, host_name, records }
 }
 
+pub fn Identity.position_of(self, record: Record) -> Size {
+  @records.find(record) else panic("the record isn't this device's")
+}
+
 // The records at the device's own two names. The PTR's name is shared by every device.
 fn Identity.unique_records(self) -> [Record] { @records[1..] }
 

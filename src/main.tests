@@ -130,6 +130,10 @@ test "the spec's examples" with scenarios {
     expect send("hub", "TICK 250\n") == "OK M:{probe_of_a}\n"
     expect send("hub", "TICK 5000\n") == "OK M:{probe_of_a}\n"
     expect send("hub", "TICK 250\n") == "OK M:{announcement_of_a}\n"
+    expect send("hub", "RECV 0000000000010000000000000161056c6f63616c0000010001\n") == "OK\n"
+    expect send("hub", "RECV 0000000000010000000000000161056c6f63616c0000018001\n")
+      == "OK U:0000840000000001000000000161056c6f63616c00000180010000007800040a000005\n"
+    expect send("hub", "RECV 000000000001000000000000c00c00010001\n") == "ERR bad-packet\n"
     expect send("hub", "REMOVE a\n") == "OK M:{goodbye_of_a}\n"
 
     expect send("hub", "ADD b pump 10.0.0.6 80\n") == "OK M:{probe_of_b}\n"

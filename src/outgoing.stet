@@ -2,14 +2,18 @@
 import codec
 import ./dns { Question, Record }
 
+const max_packet_size = 1400
+const header_size = 12
+const record_fields_size = 10  // type, class, TTL and data length
 const query_flags: u16 = 0x0000
 const response_flags: u16 = 0x8400
 
-pub type Transmission = multicast(List<u8>)
+pub type Transmission = multicast(List<u8>) | unicast(List<u8>)
 
 pub fn Transmission.field(self) -> Text {
   match self {
     :multicast(packet) => "M:{codec.hex(packet)}"
+    :unicast(packet) => "U:{codec.hex(packet)}"
   }
 }
 
@@ -32,6 +36,24 @@ pub fn response(answers: [Record]) -> List<u8> {
   }
 
   packet
+}
+
+// Spreads answers over responses, each of which takes records until the next wouldn't fit (R11).
+pub fn responses(answers: [Record]) -> List<List<u8>> {
+  var packets = List<List<u8>>(), first = 0, packet_size = header_size
+  for at, record in answers {
+    size = record.name.size + record_fields_size + record.data.size
+    if at > first and packet_size + size > max_packet_size {
+      packets.push(response(answers[first..at]))
+      first = at
+      packet_size = header_size
+    }
+
+    packet_size += size
+  }
+
+  if first < answers.size { packets.push(response(answers[first..])) }
+  packets
 }
 
 fn header(flags: u16, questions: Size = 0, answers: Size = 0, authority: Size = 0) -> List<u8> {

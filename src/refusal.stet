@@ -3,6 +3,7 @@ pub table Refusal  | code: Str {
   unknown_command  | "unknown-command"
   missing_argument | "missing-argument"
   bad_argument     | "bad-argument"
+  bad_packet       | "bad-packet"
   not_found        | "not-found"
   duplicate        | "duplicate"
   full             | "full"

@@ -1,6 +1,7 @@
 // The state that all connections share, and what each command does to it.
-import ./device { Device, Elapsed, Status }
+import ./device { Answers, Device, Elapsed, Status }
 import ./equipment { Equipment, Id }
+import ./incoming { Packet, Query }
 import ./outgoing { Transmission }
 import ./refusal { Refusal }
 
@@ -23,6 +24,16 @@ pub fn Responder.remove(edit self, id: Id) -> List<Transmission> fails Refusal {
   if device.is_live() { [:multicast(device.identity.goodbye())] } else { [] }
 }
 
+pub fn Responder.receive(edit self, packet: Packet) -> List<Transmission> {
+  var sent = List<Transmission>()
+  match packet {
+    :query(query) => sent = @answer(query)
+    :response(_) | :ignored => {}
+  }
+
+  sent + @run_due_steps()
+}
+
 pub fn Responder.tick(edit self, elapsed: Elapsed) -> List<Transmission> {
   for edit device in @devices { device.pass_time(elapsed) }
   @run_due_steps()
@@ -34,6 +45,14 @@ pub fn Responder.status(self, id: Id) -> Status fails Refusal {
 
 fn Responder.position_of(self, id: Id) -> Size fails Refusal {
   @devices.find_where(device => device.equipment.id == id) else fail Refusal.not_found
+}
+
+fn Responder.answer(edit self, query: Query) -> List<Transmission> {
+  var answers = Answers {}, sent = List<Transmission>()
+  for edit device in @devices { device.answer(query, edit answers) }
+  for packet in outgoing.responses(answers.multicast) { sent.push(:multicast(packet)) }
+  for packet in outgoing.responses(answers.unicast) { sent.push(:unicast(packet)) }
+  sent
 }
 
 // Runs at most one step of each device (R3).

@@ -1,3 +1,4 @@
+import ./dns { Question, Record }
 import ./identity { Identity }
 
 fn pump(id: Id) -> Equipment {
@@ -56,4 +57,68 @@ test "REMOVE frees the id, and only a live device says goodbye" {
   expect responder.tick(1000) == [announcement_of("b"), probe_of("a")]
   expect responder.remove("a").is_empty()
   expect responder.tick(1000).is_empty()
+}
+
+fn ptr_of(id: Id) -> Record { identity_of(id).records[0] }
+fn srv_of(id: Id) -> Record { identity_of(id).records[1] }
+fn txt_of(id: Id) -> Record { identity_of(id).records[2] }
+fn address_of(id: Id) -> Record { identity_of(id).records[3] }
+
+fn multicast(records: [Record]) -> Transmission { :multicast(outgoing.response(records)) }
+fn unicast(records: [Record]) -> Transmission { :unicast(outgoing.response(records)) }
+
+fn question(name: Str, record_type: u16 = 255, wants_unicast: Bool = false) -> Question {
+  Question { name: dns.name_of(name), record_type, wants_unicast }
+}
+
+fn Responder.ask(
+  edit self,
+  questions: [Question],
+  known_answers: [Record] = [],
+  authority: [Record] = [],
+) -> List<Transmission> {
+  @receive(:query(Query { questions, known_answers, authority }))
+}
+
+// Returns a responder whose devices are live, have no step left, and may multicast any record.
+fn with_settled(ids: [Id]) -> Responder {
+  var responder = with_live(ids)
+  for _ in 0..2 { _ = responder.tick(1000) }
+  responder
+}
+
+test "each record is answered once, by device and then by type, whatever the questions' order" {
+  var responder = with_settled(["z", "a"])
+  _ = responder.add(pump("probing"))
+  names = ["A.LOCAL", "a._tank._tcp.local", "_Tank._tcp.local", "a.local", "probing.local"]
+  expect responder.ask(names.map(name => question(name)))
+    == [multicast([ptr_of("z"), ptr_of("a"), srv_of("a"), txt_of("a"), address_of("a")])]
+  expect responder.ask([question("z._tank._tcp.local", 16)]) == [multicast([txt_of("z")])]
+  expect responder.ask([question("z.local", 28), question("local")]).is_empty()
+}
+
+test "a record goes by unicast only if every question for it asks that" {
+  var responder = with_settled(["a"])
+  name = "a._tank._tcp.local"
+  questions = [question(name, wants_unicast: true), question(name, 16)]
+  expect responder.ask(questions) == [multicast([txt_of("a")]), unicast([srv_of("a")])]
+
+  // The TXT was just multicast, so it's dropped. The SRV's unicasts don't count against it.
+  expect responder.ask(questions) == [unicast([srv_of("a")])]
+  expect responder.ask([question(name)]) == [multicast([srv_of("a")])]
+}
+
+test "a record is multicast at most once a second, or every 250 ms to a probe" {
+  is_probe = each(false, true)
+  authority: List<Record> = if is_probe { [address_of("other")] } else { [] }
+  gap_ms = if is_probe { 250 } else { 1000 }
+  var responder = with_live(["a"])
+  _ = responder.tick(1000)  // This sends the second announcement.
+  for _ in 0..2 {
+    _ = responder.tick(gap_ms - 1)
+    expect responder.ask([question("a.local")], authority: authority).is_empty()
+    _ = responder.tick(1)
+    expect responder.ask([question("a.local")], authority: authority)
+      == [multicast([address_of("a")])]
+  }
 }

@@ -3,7 +3,9 @@ import shared_state { SharedState }
 import server/listener
 import ./command { Command }
 import ./device { Status }
+import ./incoming
 import ./outgoing { Transmission }
+import ./refusal { Refusal }
 import ./responder { Responder }
 
 const max_line_size = 18_005
@@ -37,6 +39,10 @@ fn run(request: Command) -> Text {
   match request {
     :add(equipment) => transmit(shared_state.change(Shared, (state, _) => state.add(equipment)))
     :remove(id) => transmit(shared_state.change(Shared, (state, _) => state.remove(id)))
+    :receive(bytes) => {
+      packet = incoming.parse(bytes) catch _ { fail Refusal.bad_packet }
+      transmit(shared_state.change(Shared, (state, _) => state.receive(packet)))
+    }
     :tick(elapsed) => transmit(shared_state.change(Shared, (state, _) => state.tick(elapsed)))
     :status(id) => describe(shared_state.read(Shared, state => state.status(id)))
   }
