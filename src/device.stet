@@ -5,6 +5,7 @@ import ./dns { Record }
 import ./equipment { Equipment }
 import ./identity { Identity }
 import ./incoming { Query }
+import ./suppression
 
 const probe_gap_ms = 250
 const announcement_gap_ms = 1000
@@ -75,12 +76,12 @@ table pending_after(step: Step) -> Pending? {
   :second_announcement => none
 }
 
-// Adds the records that this device sends in reply to a query (R8 and R10).
+// Adds the records that this device sends in reply to a query (R8 to R10).
 pub fn Device.answer(edit self, query: Query, edit answers: Answers) {
   if not @is_live() { return }
   gap_ms = if query.authority.is_empty() { repeat_gap_ms } else { defense_gap_ms }
   selected = @identity.records.filter(record => query.questions.any(asked => asked.selects(record)))
-  for record in selected {
+  for record in suppression.unsuppressed(selected, query.known_answers) {
     edit age = @multicast_ages_ms[@identity.position_of(record)]
     if query.questions.all(asked => asked.wants_unicast or not asked.selects(record)) {
       answers.unicast.push(record)

@@ -21,7 +21,22 @@ pub data Record { name: Name, record_type: u16, ttl: u32, data: List<u8> }
 
 // Names match label by label, ignoring case (R7). A length is at most 63, so it's never taken for a
 // letter, and the labels needn't be taken apart.
-pub fn names_match(a: [u8], b: [u8]) -> Bool { a.equals_no_case_ascii(b) }
+pub fn names_match(a: [u8], b: [u8]) -> Bool {
+  claim result == is_same_name(a, b)
+
+  a.equals_no_case_ascii(b)
+}
+
+// Whether two records are the same, apart from their TTLs (R7).
+pub fn Record.matches(self, other: Record) -> Bool {
+  claim result == is_same_record(self, other)
+
+  if @record_type != other.record_type or @data.size != other.data.size { return false }
+  if not names_match(@name, other.name) { return false }
+  at = name_offset_in_data(@record_type) else return @data == other.data
+  if @data.size < at { return @data == other.data }
+  @data[..at] == other.data[..at] and names_match(@data[at..], other.data[at..])
+}
 
 pub fn Question.selects(self, record: Record) -> Bool {
   (@record_type == record.record_type or @record_type == type_any)
@@ -43,5 +58,27 @@ pub fn name_of(dotted: Str) -> Name {
 
 // Returns `text` after a byte that gives its length.
 pub fn with_length(text: Str) -> List<u8> { concat([[u8(text.size)], text]) }
+
+pub spec fn is_same_name(a: [u8], b: [u8]) -> Bool {
+  a.size == b.size and every i in 0..a.size { is_same_letter(a[i], b[i]) }
+}
+
+// PTR (12) data is a name, and SRV (33) data is six bytes and a name.
+pub spec fn is_same_record(a: Record, b: Record) -> Bool {
+  is_same_name(a.name, b.name)
+    and a.record_type == b.record_type
+    and a.data.size == b.data.size
+    and every i in 0..a.data.size {
+      if a.record_type == 12 or (a.record_type == 33 and i >= 6) {
+        is_same_letter(a.data[i], b.data[i])
+      } else {
+        a.data[i] == b.data[i]
+      }
+    }
+}
+
+spec fn is_same_letter(a: u8, b: u8) -> Bool {
+  a == b or ('A' <= a <= 'Z' and b == a + 32) or ('A' <= b <= 'Z' and a == b + 32)
+}
 
 expect name_of("a.local") == concat([[1], "a", [5], "local", [0]])

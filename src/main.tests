@@ -133,6 +133,9 @@ test "the spec's examples" with scenarios {
     expect send("hub", "RECV 0000000000010000000000000161056c6f63616c0000010001\n") == "OK\n"
     expect send("hub", "RECV 0000000000010000000000000161056c6f63616c0000018001\n")
       == "OK U:0000840000000001000000000161056c6f63616c00000180010000007800040a000005\n"
+    knows_address =
+      "0000000000010001000000000161056c6f63616c0000018001c00c000100010000003c00040a000005"
+    expect send("hub", "RECV {knows_address}\n") == "OK\n"
     expect send("hub", "RECV 000000000001000000000000c00c00010001\n") == "ERR bad-packet\n"
     expect send("hub", "REMOVE a\n") == "OK M:{goodbye_of_a}\n"
 

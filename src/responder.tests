@@ -122,3 +122,13 @@ test "a record is multicast at most once a second, or every 250 ms to a probe" {
       == [multicast([address_of("a")])]
   }
 }
+
+test "a known answer is left out, and doesn't count as multicast" {
+  var responder = with_settled(["a", "b"])
+  browse = [question("_tank._tcp.local", 12)]
+  known_answers = [Record { ..ptr_of("a"), ttl: 2250 }, Record { ..ptr_of("b"), ttl: 2249 }]
+  expect responder.ask(browse, known_answers) == [multicast([ptr_of("b")])]
+
+  // A record in the authority section isn't a known answer.
+  expect responder.ask(browse, authority: known_answers) == [multicast([ptr_of("a")])]
+}
