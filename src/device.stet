@@ -9,6 +9,7 @@ import ./suppression
 
 const probe_gap_ms = 250
 const announcement_gap_ms = 1000
+const lost_tie_break_wait_ms = 1000
 
 // How soon a record may be multicast again (R10).
 const repeat_gap_ms = 1000
@@ -91,3 +92,10 @@ pub fn Device.answer(edit self, query: Query, edit answers: Answers) {
     }
   }
 }
+
+// Backs off if a rival is probing for one of this device's names with later records (R12).
+pub fn Device.hear_rival(edit self, authority: [Record]) {
+  if not @is_live() and @identity.contest(authority) is :lose { @restart(lost_tie_break_wait_ms) }
+}
+
+fn Device.restart(edit self, wait_ms: Int) { @pending = Pending { step: :first_probe, wait_ms } }

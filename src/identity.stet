@@ -2,6 +2,7 @@
 import ./dns { Name, Question, Record }
 import ./equipment { Equipment }
 import ./outgoing
+import ./tie_break { Entry, Outcome }
 
 const service = "_tank._tcp.local"
 const long_ttl: u32 = 4500
@@ -57,4 +58,21 @@ pub fn Identity.announcement(self) -> List<u8> { outgoing.response(@records) }
 
 pub fn Identity.goodbye(self) -> List<u8> {
   outgoing.response(@records.map(record => Record { ..record, ttl: 0 }))
+}
+
+// Compares our records with a rival's, at the first name of ours where they differ (R12).
+pub fn Identity.contest(self, rival_records: [Record]) -> Outcome {
+  at_host = @contest_name(@host_name, rival_records)
+  if at_host is :tie { @contest_name(@instance_name, rival_records) } else { at_host }
+}
+
+fn Identity.contest_name(self, name: [u8], rival_records: [Record]) -> Outcome {
+  theirs = entries_at(name, rival_records)
+  if theirs.is_empty() { :tie } else { tie_break.decide(entries_at(name, @records), theirs) }
+}
+
+fn entries_at(name: [u8], records: [Record]) -> List<Entry> {
+  records
+    .filter(record => dns.names_match(record.name, name))
+    .map(record => (record.record_type, record.data))
 }

@@ -140,5 +140,9 @@ test "the spec's examples" with scenarios {
     expect send("hub", "REMOVE a\n") == "OK M:{goodbye_of_a}\n"
 
     expect send("hub", "ADD b pump 10.0.0.6 80\n") == "OK M:{probe_of_b}\n"
+    rival_probe =
+      "0000000000010000000100000162056c6f63616c0000ff8001" + "c00c000100010000007800040a0000c8"
+    expect send("hub", "RECV {rival_probe}\n") == "OK\n"
+    expect send("other", "STATUS b\n") == "OK b probing 1000\n"
   })
 }

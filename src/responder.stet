@@ -27,7 +27,10 @@ pub fn Responder.remove(edit self, id: Id) -> List<Transmission> fails Refusal {
 pub fn Responder.receive(edit self, packet: Packet) -> List<Transmission> {
   var sent = List<Transmission>()
   match packet {
-    :query(query) => sent = @answer(query)
+    :query(query) => {
+      sent = @answer(query)
+      for edit device in @devices { device.hear_rival(query.authority) }
+    }
     :response(_) | :ignored => {}
   }
 

@@ -132,3 +132,37 @@ test "a known answer is left out, and doesn't count as multicast" {
   // A record in the authority section isn't a known answer.
   expect responder.ask(browse, authority: known_answers) == [multicast([ptr_of("a")])]
 }
+
+fn with_data(record: Record, data: [u8]) -> Record { Record { ..record, data } }
+
+// Returns whether a device "a" that has just sent its second probe backs off for these records.
+fn backs_off(authority: [Record]) -> Bool {
+  var responder = Responder.new()
+  _ = responder.add(pump("a"))
+  _ = responder.tick(250)
+  expect responder.ask([], authority: authority).is_empty()
+  if responder.status("a") == probing("a", 250) { return false }
+
+  expect responder.status("a") == probing("a", 1000)
+  for _ in 0..3 { expect responder.tick(1000) == [probe_of("a")] }
+  true
+}
+
+test "the host name decides a tie-break, and the instance name only if that is tied or absent" {
+  earlier_address = with_data(address_of("a"), [10, 0, 0, 5])
+  later_address = with_data(address_of("a"), [10, 0, 0, 200])
+  later_text = with_data(txt_of("a"), [200])
+  expect backs_off([later_address])
+  expect backs_off([Record { ..later_address, name: dns.name_of("A.Local"), ttl: 0 }])
+  expect not backs_off([later_text, earlier_address])
+  expect backs_off([later_text, address_of("a")])
+  expect backs_off([later_text])
+  expect not backs_off([with_data(address_of("b"), [200])])
+}
+
+test "a device's own probe is a tie, and a live device doesn't back off" {
+  expect not backs_off([srv_of("a"), txt_of("a"), address_of("a")])
+  var responder = with_settled(["a"])
+  _ = responder.ask([], authority: [with_data(address_of("a"), [200])])
+  expect responder.status("a") == live("a", none)
+}
