@@ -5,11 +5,16 @@ import ./dns { Record }
 import ./equipment { Equipment }
 import ./identity { Identity }
 import ./incoming { Query }
+import ./rename
 import ./suppression
 
 const probe_gap_ms = 250
 const announcement_gap_ms = 1000
 const lost_tie_break_wait_ms = 1000
+
+// From this many conflicts on, a device waits before it probes again (R14).
+const many_conflicts = 15
+const many_conflicts_wait_ms = 5000
 
 // How soon a record may be multicast again (R10).
 const repeat_gap_ms = 1000
@@ -25,6 +30,8 @@ pub type Device {
   pub readonly equipment: Equipment,
   pub readonly identity: Frozen<Identity>,  // Frozen, since every command copies every device.
   pending: Pending? = Pending { step: :first_probe, wait_ms: 0 },
+  label_number: Int = 1,    // The n of its label id-n, or 1 if it hasn't been renamed.
+  conflict_count: Int = 0,  // Counted since it was added or last went live.
 
   // How long ago each record was last multicast, counted only as far as the longest gap. A device
   // announces every record as it goes live, so no history from before that is ever read.
@@ -60,6 +67,7 @@ pub fn Device.run_due_step(edit self) -> List<u8>? {
   if pending.wait_ms > 0 { return none }
   step = pending.step
   @pending = pending_after(step)
+  if step is :first_announcement { @conflict_count = 0 }
   match step {
     :first_probe | :second_probe | :third_probe => @identity.probe()
     :first_announcement | :second_announcement => {
@@ -96,6 +104,21 @@ pub fn Device.answer(edit self, query: Query, edit answers: Answers) {
 // Backs off if a rival is probing for one of this device's names with later records (R12).
 pub fn Device.hear_rival(edit self, authority: [Record]) {
   if not @is_live() and @identity.contest(authority) is :lose { @restart(lost_tie_break_wait_ms) }
+}
+
+pub fn Device.has_conflict(self, records: [Record]) -> Bool {
+  records.any(record => @identity.conflicts_with(record, @is_live()))
+}
+
+// Starts probing again, under a new label unless the device was live (R14).
+pub fn Device.resolve_conflict(edit self, labels_in_use: [Text]) {
+  if not @is_live() {
+    @label_number = rename.next_number(@equipment.id, @label_number, labels_in_use)
+    @identity = Frozen.of(Identity.new(@equipment, rename.numbered(@equipment.id, @label_number)))
+  }
+
+  @conflict_count += 1
+  @restart(if @conflict_count >= many_conflicts { many_conflicts_wait_ms } else { 0 })
 }
 
 fn Device.restart(edit self, wait_ms: Int) { @pending = Pending { step: :first_probe, wait_ms } }

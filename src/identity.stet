@@ -76,3 +76,14 @@ fn entries_at(name: [u8], records: [Record]) -> List<Entry> {
     .filter(record => dns.names_match(record.name, name))
     .map(record => (record.record_type, record.data))
 }
+
+// Whether a record in a response shows that another host uses one of these names (R13).
+pub fn Identity.conflicts_with(self, record: Record, is_live: Bool) -> Bool {
+  ours = @unique_records()
+  record.ttl > 0
+    and ours.any(
+      own => (not is_live or own.record_type == record.record_type)
+        and dns.names_match(own.name, record.name)
+    )
+    and not ours.any(own => own.matches(record))
+}

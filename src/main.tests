@@ -124,6 +124,14 @@ const probe_of_b = "000000000002000000030000"
   + "0162055f74616e6b045f746370056c6f63616c000010000100001194000a096b696e643d70756d70"
   + "0162056c6f63616c00000100010000007800040a000006"
 
+const probe_of_b_2 = "000000000002000000030000"
+  + "03622d32055f74616e6b045f746370056c6f63616c0000ff8001"
+  + "03622d32056c6f63616c0000ff8001"
+  + "03622d32055f74616e6b045f746370056c6f63616c0000210001000000780011"
+  + "00000000005003622d32056c6f63616c00"
+  + "03622d32055f74616e6b045f746370056c6f63616c000010000100001194000a096b696e643d70756d70"
+  + "03622d32056c6f63616c00000100010000007800040a000006"
+
 test "the spec's examples" with scenarios {
   with_server(() => {
     expect send("hub", "ADD a probe 10.0.0.5 80\n") == "OK M:{probe_of_a}\n"
@@ -144,5 +152,9 @@ test "the spec's examples" with scenarios {
       "0000000000010000000100000162056c6f63616c0000ff8001" + "c00c000100010000007800040a0000c8"
     expect send("hub", "RECV {rival_probe}\n") == "OK\n"
     expect send("other", "STATUS b\n") == "OK b probing 1000\n"
+    expect send(
+      "hub",
+      "RECV 0000840000000001000000000162056c6f63616c00000180010000007800040a0000c8\n",
+    ) == "OK M:{probe_of_b_2}\n"
   })
 }

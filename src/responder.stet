@@ -1,5 +1,6 @@
 // The state that all connections share, and what each command does to it.
 import ./device { Answers, Device, Elapsed, Status }
+import ./dns { Record }
 import ./equipment { Equipment, Id }
 import ./incoming { Packet, Query }
 import ./outgoing { Transmission }
@@ -13,7 +14,11 @@ pub type Responder { devices: List<Device> }
 pub fn Responder.new() -> Responder { Responder { devices: [] } }
 
 pub fn Responder.add(edit self, equipment: Equipment) -> List<Transmission> fails Refusal {
-  if @devices.any(device => device.equipment.id == equipment.id) { fail Refusal.duplicate }
+  id = equipment.id
+  if @devices.any(device => device.equipment.id == id or device.identity.label == id) {
+    fail Refusal.duplicate
+  }
+
   if @devices.size >= max_devices { fail Refusal.full }
   @devices.push(Device.new(equipment))
   @run_due_steps()
@@ -31,7 +36,8 @@ pub fn Responder.receive(edit self, packet: Packet) -> List<Transmission> {
       sent = @answer(query)
       for edit device in @devices { device.hear_rival(query.authority) }
     }
-    :response(_) | :ignored => {}
+    :response(records) => @resolve_conflicts(records)
+    :ignored => {}
   }
 
   sent + @run_due_steps()
@@ -56,6 +62,16 @@ fn Responder.answer(edit self, query: Query) -> List<Transmission> {
   for packet in outgoing.responses(answers.multicast) { sent.push(:multicast(packet)) }
   for packet in outgoing.responses(answers.unicast) { sent.push(:unicast(packet)) }
   sent
+}
+
+// A label that one device gives up here is free for the devices after it.
+fn Responder.resolve_conflicts(edit self, records: [Record]) {
+  for at in 0..@devices.size {
+    if @devices[at].has_conflict(records) {
+      labels_in_use = @devices.map(device => device.identity.label)
+      @devices[at].resolve_conflict(labels_in_use)
+    }
+  }
 }
 
 // Runs at most one step of each device (R3).

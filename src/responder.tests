@@ -1,4 +1,4 @@
-import ./dns { Question, Record }
+import ./dns { Question }
 import ./identity { Identity }
 
 fn pump(id: Id) -> Equipment {
@@ -165,4 +165,65 @@ test "a device's own probe is a tie, and a live device doesn't back off" {
   var responder = with_settled(["a"])
   _ = responder.ask([], authority: [with_data(address_of("a"), [200])])
   expect responder.status("a") == live("a", none)
+}
+
+fn Responder.hear(edit self, records: [Record]) -> List<Transmission> {
+  @receive(:response(records))
+}
+
+// Another host's record at a label's host name.
+fn rival_address(label: Id) -> Record { with_data(address_of(label), [10, 0, 0, 200]) }
+
+test "a conflict restarts a live device, and renames a probing one" {
+  var responder = with_settled(["a"])
+  two_conflicts = [rival_address("a"), with_data(txt_of("a"), "")]
+  expect responder.hear(two_conflicts) == [probe_of("a")]
+  expect responder.ask([question("a.local", wants_unicast: true)]).is_empty()
+  expect responder.hear(two_conflicts + [rival_address("a-2")]) == [probe_of("a-2")]
+  expect responder.status("a") == probing("a-2", 250)
+  expect responder.status("a-2") fails :not_found
+  expect responder.remove("a").is_empty()
+}
+
+test "goodbyes, our own records and other devices' PTRs don't conflict" {
+  var responder = with_settled(["a"])
+  if each(false, true) { _ = responder.hear([rival_address("a")]) }
+  before = responder.status("a")
+  own_in_capitals = Record { ..srv_of("a"), data: srv_of("a").data.upper_ascii() }
+  goodbye = Record { ..rival_address("a"), ttl: 0 }
+  expect responder.hear([goodbye, address_of("a"), own_in_capitals, ptr_of("b")]).is_empty()
+  expect responder.status("a") == before
+}
+
+test "a record of another type conflicts only while the device is probing" {
+  text_at_host = Record { ..address_of("a"), record_type: 16 }
+  var responder = with_settled(["a"])
+  expect responder.hear([text_at_host]).is_empty()
+  _ = responder.hear([rival_address("a")])
+  expect responder.hear([text_at_host]) == [probe_of("a-2")]
+}
+
+test "a rename skips labels in use, and takes one that an earlier device just gave up" {
+  var responder = Responder.new()
+  for id in ["a-3", "a-2", "a"] { _ = responder.add(pump(Id(id))) }
+  expect responder.hear([rival_address("a"), rival_address("a-3")])
+    == [probe_of("a-3-2"), probe_of("a-3")]
+
+  // It never goes back to a lower number, even if that is free again.
+  _ = responder.remove("a-2")
+  expect responder.hear([rival_address("a-3")]) == [probe_of("a-4")]
+  expect responder.add(pump(each("a", "a-3", "a-4", "a-3-2"))) fails :duplicate
+}
+
+test "from the 15th conflict on a device waits five seconds, until it has gone live" {
+  var responder = with_settled(["a"])
+  for count in 1..=16 {
+    sent = responder.hear([rival_address(Id(responder.status("a").label))])
+    expect sent.is_empty() == (count >= 15)
+    expect responder.status("a").wait_ms == if count >= 15 { 5000 } else { 250 }
+  }
+
+  for _ in 0..4 { _ = responder.tick(5000) }
+  expect responder.status("a") == live("a-16", 1000)
+  expect responder.hear([rival_address("a-16")]) == [probe_of("a-16")]
 }
