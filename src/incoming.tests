@@ -1,4 +1,5 @@
 import codec
+import ./model_packets
 
 fn hex(spaced: Str) -> List<u8> {
   codec.from_hex(spaced.replace(" ", "")) else panic("bad hex")
@@ -111,4 +112,31 @@ test "PTR data is exactly one name, and SRV data six bytes and one name, in any 
   for data in ["0001 00 000000000000", "0006 000000000000 00", "0008 000000000000 0000"] {
     expect parse(one_answer("{srv} {data}")) fails Malformed {}
   }
+}
+
+fn is_well_formed(bytes: [u8]) -> Bool {
+  _ = parse(bytes) catch _ { return false }
+  true
+}
+
+test "the model refuses the same packets, whatever one byte of the sample is changed to" {
+  for at in 0..hex(sample).size {
+    var bytes = hex(sample)
+    for value in 0..256 {
+      bytes[at] = u8(value)
+      expect is_well_formed(bytes) == (model_packets.read_message(bytes) is not none)
+    }
+  }
+}
+
+test "the model refuses the same arbitrary bytes" (body: List<u8>) {
+  for bytes in [body, one_question("") + body, one_answer("") + body] {
+    expect is_well_formed(bytes) == (model_packets.read_message(bytes) is not none)
+  }
+}
+
+test "what the model writes reads back the same, with or without pointers" {
+  message = model_packets.read_message(hex(sample)) else panic("the sample is malformed")
+  bytes = model_packets.write_message(message, uses_pointers: each(false, true))
+  expect parse(bytes) == parse(hex(sample))
 }
