@@ -1,6 +1,7 @@
 // These tests run the real main on a simulated network and clock.
 import tasks
 import server/scenarios { checkpoint, close, send_sigterm, write_bytes }
+import ./traffic
 
 fn with_server(scenario: fn()) { scenarios.run(main, scenario) }
 
@@ -74,6 +75,14 @@ test "ticks from several clients take effect one at a time" with scenarios {
     expect replies.count(reply => reply == "OK M:{probe_of_a}\n") == 2
     expect replies.count(reply => reply == "OK M:{announcement_of_a}\n") == 2
     expect send("hub", "STATUS a\nSTATUS b\n") == "OK a live -\nERR not-found\n"
+  })
+}
+
+test "a session that's spread over several connections agrees with the model" with scenarios {
+  with_server(() => {
+    for at, exchange in traffic.session(each(0..3), :few_ids, 200) {
+      expect send("client-{at % 3}", "{exchange.line}\n") == "{exchange.reply}\n"
+    }
   })
 }
 

@@ -52,6 +52,8 @@ pub fn Responder.status(self, id: Id) -> Status fails Refusal {
   @devices[@position_of(id)].status()
 }
 
+pub fn Responder.labels(self) -> List<Text> { @devices.map(device => device.identity.label) }
+
 fn Responder.position_of(self, id: Id) -> Size fails Refusal {
   @devices.find_where(device => device.equipment.id == id) else fail Refusal.not_found
 }
@@ -68,7 +70,7 @@ fn Responder.answer(edit self, query: Query) -> List<Transmission> {
 fn Responder.resolve_conflicts(edit self, records: [Record]) {
   for at in 0..@devices.size {
     if @devices[at].has_conflict(records) {
-      labels_in_use = @devices.map(device => device.identity.label)
+      labels_in_use = @labels()
       @devices[at].resolve_conflict(labels_in_use)
     }
   }

@@ -1,0 +1,153 @@
+// Makes up sessions, with the model's reply to each line. Their packets are mostly near misses of
+// the records that the devices have at that moment.
+import codec
+import random
+import ./model { Model }
+import ./model_packets { Entry, Labels, Message, labels_of, write_message }
+
+pub data Exchange { line: Text, reply: Text }
+
+// Few ids make labels collide, and many fill both the table and the packets. In a hostile session
+// devices seldom go live, so their conflicts add up.
+pub type Setting = few_ids | many_ids | hostile
+
+// The session ends by asking for each device's status.
+pub fn session(seed: Int, setting: Setting, length: Int) -> List<Exchange> {
+  var traffic = Traffic { rng: random.new(seed), setting }, exchanges = List<Exchange>()
+  if setting is :many_ids {
+    for _ in 0..70 { exchanges.push(traffic.add()) }
+  }
+
+  for _ in 0..length { exchanges.push(traffic.next()) }
+  exchanges + traffic.model.devices.map(device => traffic.status(device.id))
+}
+
+type Traffic { rng: random.Rng, setting: Setting, model: Model = Model {} }
+
+fn Traffic.pick<T: Copy>(edit self, choices: [T]) -> T { copy choices[@rng.below(choices.size)] }
+
+fn Traffic.next(edit self) -> Exchange {
+  match @rng.below(if @setting is :hostile { 100 } else { 30 }) {
+    0 => {
+      id = @id()
+      Exchange { line: "REMOVE {id}", reply: @model.remove(id) }
+    }
+    1..=3 => @add()
+    4..=7 => {
+      id = @id()
+      @status(id)
+    }
+    8..=17 => {
+      ms = @pick([0, 1, 249, 250, 250, 250, 499, 750, 999, 1000, 4999, 86_400_000])
+      Exchange { line: "TICK {ms}", reply: @model.tick(ms) }
+    }
+    18..=27 => @receive(0x0000)
+    else => @receive(0x8400)
+  }
+}
+
+fn Traffic.id(edit self) -> Text {
+  if @setting is :many_ids and @rng.chance(0.95) {
+    return "{"x".repeat(@rng.below(39))}{@rng.below(3)}"
+  }
+
+  "a" + @pick(["", "", "-2", "-3", "-4", "-2-2"])
+}
+
+fn Traffic.status(self, id: Str) -> Exchange {
+  Exchange { line: "STATUS {id}", reply: @model.status(id) }
+}
+
+fn Traffic.add(edit self) -> Exchange {
+  id = @id()
+  kind = @pick(["probe", "pump"])
+  host = u8(@rng.below(256))
+  port = u16(@pick([1, 80, 0x4161, 65_535]))
+  Exchange {
+    line: "ADD {id} {kind} 10.0.65.{host} {port}",
+    reply: @model.add(id, kind, [10, 0, 65, host], port),
+  }
+}
+
+fn Traffic.receive(edit self, flags: Int) -> Exchange {
+  var message = Message { flags }
+  if @rng.chance(0.2) { message.flags ^= 1 << @rng.below(16) }
+  for _ in 0..@rng.below(4) { message.questions.push(@question()) }
+  message.answers = @records()
+  message.authority = @records()
+  message.additional = @records()
+
+  uses_pointers = @rng.chance(0.5)
+  var packet = write_message(message, uses_pointers)
+  at = @rng.below(packet.size)
+  match @rng.below(20) {
+    0 => packet.truncate(at + 1)
+    1 | 2 => packet[at] = u8(@rng.below(256))
+    3 => packet.extend(@rng.bytes(3))
+    else => {}
+  }
+
+  Exchange { line: "RECV {codec.hex(packet)}", reply: @model.receive(packet) }
+}
+
+fn Traffic.own_records(edit self) -> List<Entry> {
+  if @model.devices.is_empty() {
+    return [Entry { name: labels_of("a.local"), kind: 1, class: 1 }]
+  }
+
+  @model.devices[@rng.below(@model.devices.size)].records()
+}
+
+fn Traffic.question(edit self) -> Entry {
+  records = @own_records()
+  record = @pick(records)
+  Entry {
+    name: @respelled(record.name),
+    kind: @pick([record.kind, 255, 255, 16, 28]),
+    class: @pick([1, 1, 0x8001, 0x8001, 255, 0x80ff, 3]),
+  }
+}
+
+// Returns some of one device's records, which may be repeated or changed.
+fn Traffic.records(edit self) -> List<Entry> {
+  var records = List<Entry>()
+  if @rng.chance(0.4) { return records }
+  for own in @own_records() {
+    for _ in 0..@pick([0, 1, 1, 1, 1, 2]) { records.push(@varied(own)) }
+  }
+
+  @rng.shuffle(edit records)
+  records
+}
+
+fn Traffic.varied(edit self, own: Entry) -> Entry {
+  var record = Entry {
+    ..own,
+    name: @respelled(own.name),
+    class: @pick([1, 1, 1, 0x8001, 0x8001, 255]),
+    ttl: @pick([0, 1, own.ttl / 2, max(own.ttl / 2 - 1, 0), own.ttl, 0xffff_ffff]),
+  }
+
+  if own.target is some(target) { record.target = @respelled(target) }
+  match @rng.below(12) {
+    0 | 1 if not own.bytes.is_empty() =>
+      record.bytes[@rng.below(own.bytes.size)] ^= u8(@pick([1, 0x20, 0x80]))
+    2 if own.target is none => record.bytes.push(0)
+    3 => {
+      record.kind = @pick([1, 16, 28, 256])
+      record.target = none
+    }
+    else => {}
+  }
+
+  record
+}
+
+// This may change a name's case, or join its first two labels with a dot, which makes another name.
+fn Traffic.respelled(edit self, name: Labels) -> Labels {
+  match @rng.below(20) {
+    0..=3 => name.map(label => label.upper_ascii())
+    4 => [concat([name[0], ".", name[1]])] + name[2..]
+    else => name
+  }
+}
