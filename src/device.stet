@@ -87,6 +87,8 @@ table pending_after(step: Step) -> Pending? {
 
 // Adds the records that this device sends in reply to a query (R8 to R10).
 pub fn Device.answer(edit self, query: Query, edit answers: Answers) {
+  claim if not (old self).is_live() { answers == old answers }
+
   if not @is_live() { return }
   gap_ms = if query.authority.is_empty() { repeat_gap_ms } else { defense_gap_ms }
   selected = @identity.records.filter(record => query.questions.any(asked => asked.selects(record)))

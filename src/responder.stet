@@ -10,6 +10,9 @@ const max_devices = 64
 
 // The devices are in order of addition.
 pub type Responder { devices: List<Device> }
+  claim @devices.size <= 64
+  claim @devices.all_distinct(device => device.equipment.id)
+  claim @devices.all_distinct(device => device.identity.label)
 
 pub fn Responder.new() -> Responder { Responder { devices: [] } }
 
