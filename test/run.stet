@@ -1,5 +1,6 @@
-// Checks the built server over real sockets. It gets the program's path in PROGRAM, and a free port
-// in PORT.
+// Checks the built server over real sockets, with many clients and the largest inputs. It gets the
+// program's path in PROGRAM, and a free port in PORT.
+import codec
 import exec
 import net
 import settings
@@ -12,6 +13,9 @@ fn main() {
     else panic("the server didn't start")
   if Exec.stream(server, :output)?.next() is none { panic("the server didn't start") }
 
+  hub = net.connect("127.0.0.1", port)
+  check_largest_packets(hub)
+  check_long_lines(hub)
   check_many_clients(port)
   if exec.stop(server, :term, 10s) is not :exited(0) { panic("the server didn't stop cleanly") }
 }
@@ -21,6 +25,102 @@ fn read_reply(client: net.Conn) -> Text {
   var reply = List<u8>()
   while not reply.ends_with("\n") { reply.extend(client.next() else panic("no reply")) }
   reply.utf8_lossy()
+}
+
+fn ask(hub: net.Conn, line: Str) -> Text {
+  hub.add("{line}\n".bytes)
+  read_reply(hub)
+}
+
+fn check_reply(hub: net.Conn, line: Str, expected: Str) {
+  reply = ask(hub, line)
+  if reply != "{expected}\n" { panic("{line.first_bytes(60)} got {reply.first_bytes(60)}") }
+}
+
+// Returns the packets that a command sends.
+fn packets_for(hub: net.Conn, line: Str) -> List<List<u8>> {
+  reply = ask(hub, line)
+  fields = reply.words().list()
+  if fields[0] != "OK" { panic("{line.first_bytes(60)} got {reply}") }
+  packets = fields[1..].map(field => codec.from_hex(field[2..]) else panic("bad hex"))
+  if packets.any(packet => packet.size > 1400) { panic("a packet is too large") }
+  packets
+}
+
+fn longest_id(index: Int) -> Text { index.zero_pad(40) }
+
+// The rest of these build packets in hex.
+fn name(dotted: Str) -> Text {
+  dotted.split('.').map(label => label.size.hex(2) + codec.hex(label)).join("") + "00"
+}
+
+type Section = questions | answers | authority
+
+// Returns a RECV of exactly 9000 bytes. One section has `first`, and then `repeated` until it's
+// full.
+fn largest_recv(flags: Str, section: Section, first: [Text], repeated: Str) -> Text {
+  start = first.join("")
+  repeats = (18_000 - 24 - start.size) / repeated.size
+  counts =
+    Section.all.map(each => if each == section { (first.size + repeats).hex(4) } else { "0000" })
+  "RECV " + "0000{flags}{counts.join("")}0000{start}{repeated.repeat(repeats)}".pad_end(18_000, '0')
+}
+
+fn check_largest_packets(hub: net.Conn) {
+  ids = List.filled_by(64, index => longest_id(index))
+  for id in ids { _ = packets_for(hub, "ADD {id} probe 10.0.0.1 65535") }
+
+  // A rival claims every host name, first in a probe and then in a response.
+  address = "000100010000007800040a0000c8"
+  claims = ids.map(id => name("{id}.local") + address)
+  check_reply(hub, largest_recv("0000", :authority, claims, "c00c{address}"), "OK")
+  for id in ids { check_reply(hub, "STATUS {id}", "OK {id} probing 1000") }
+  probes = packets_for(hub, largest_recv("8400", :answers, claims, "c00c{address}"))
+  if probes.size != 64 { panic("every device should probe again") }
+  for _ in 0..5 { _ = packets_for(hub, "TICK 86400000") }
+  for id in ids { check_reply(hub, "STATUS {id}", "OK {id}-2 live -") }
+
+  var questions: List<Text> = [name("_tank._tcp.local") + "00ff8001"]
+  for id in ids {
+    questions.push(name("{id}-2._tank._tcp.local") + "00ff8001")
+    questions.push(name("{id}-2.local") + "00ff8001")
+  }
+
+  responses = packets_for(hub, largest_recv("0000", :questions, questions, "c00c00ff8001"))
+  answer_count = responses.sum(packet => Int(packet.be16(6) else panic("no header")))
+  if answer_count != 256 { panic("every record should be sent once") }
+
+  // Each pointer here expands to a name of 255 bytes.
+  longest_name = name("x.".repeat(126) + "x")
+  check_reply(
+    hub,
+    largest_recv("0000", :questions, ["{longest_name}00ff0001"], "c00c00ff0001"),
+    "OK",
+  )
+  ptr = "000c0001000000780002c00c"
+  check_reply(hub, largest_recv("8400", :answers, [longest_name + ptr], "c00c{ptr}"), "OK")
+
+  // The first record's data, at offset 23, is a chain of 2000 pointers that every other name
+  // follows.
+  chain = List.filled_by(2000, i => (0xc000 + if i == 0 { 12 } else { 21 + 2 * i }).hex(4)).join("")
+  chain_end = (0xc000 + 23 + 2 * 1999).hex(4)
+  follower = "{chain_end}000c0001000000780002{chain_end}"
+  check_reply(
+    hub,
+    largest_recv("8400", :answers, ["0000100001000000780fa0{chain}"], follower),
+    "OK",
+  )
+
+  for id in ids {
+    if packets_for(hub, "REMOVE {id}").size != 1 { panic("no goodbye") }
+  }
+}
+
+fn check_long_lines(hub: net.Conn) {
+  check_reply(hub, "RECV {"00".repeat(9000)}\r", "OK")
+  check_reply(hub, "RECV {"00".repeat(9001)}", "ERR too-long")
+  check_reply(hub, "x".repeat(50_000_000), "ERR too-long")
+  check_reply(hub, "TICK 0", "OK")
 }
 
 fn check_many_clients(port: net.Port) {
