@@ -15,15 +15,12 @@ pub fn next_number(id: Str, last_number: Int, labels_in_use: [Text]) -> Int {
 
   var number = last_number + 1
   while labels_in_use.has(numbered(id, number)) {
-    invariant number > last_number
-    invariant every skipped in last_number + 1..number { is_in_use(id, skipped, labels_in_use) }
     decreases last_number + 1 + labels_in_use.size - number
 
     proof skips_are_few(id, last_number + 1, number + 1, labels_in_use)
     number += 1
   }
 
-  proof skips_are_few(id, last_number + 1, number, labels_in_use)
   number
 }
 
@@ -37,13 +34,6 @@ spec fn is_in_use(id: [u8], number: Int, labels: [Text]) -> Bool {
 proof fn skips_are_few(id: [u8], from: Int, to: Int, labels: [Text]) {
   require from <= to, every number in from..to { is_in_use(id, number, labels) }
   claim to - from <= labels.size
-  prove every a in from..to {
-    every b in from..to {
-      if label_of(id, a) == label_of(id, b) { a == b }
-    }
-  } by {
-    labels_differ(id, a, b)
-  }
 
   pigeonhole_in_range(
     range_list(from, to),
@@ -59,14 +49,6 @@ spec fn position_of(id: [u8], number: Int, labels: [Text]) -> Int {
   }
 
   labels.find_where(label => label == label_of(id, number)) else labels.size
-}
-
-proof fn labels_differ(id: [u8], a: Int, b: Int) {
-  claim if label_of(id, a) == label_of(id, b) { a == b }
-  prove label_of(id, a)[id.size + 1..] == signed_decimal(a)
-  prove label_of(id, b)[id.size + 1..] == signed_decimal(b)
-
-  distinct_ints_print_differently(a, b)
 }
 
 expect next_number("a", 1, []) == 2

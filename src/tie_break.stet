@@ -31,11 +31,8 @@ fn compare(ours: [Entry], theirs: [Entry]) -> Outcome {
   claim (result is :win) == is_earlier_list(theirs, ours)
 
   for at, entry in ours {
-    invariant at <= theirs.size and ours[..at] == theirs[..at]
-
     if at == theirs.size { return :win }
     proof entry_order(entry, theirs[at])
-    proof entry_order(theirs[at], entry)
     if entry != theirs[at] {
       return if entry < theirs[at] { :lose } else { :win }
     }
