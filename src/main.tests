@@ -1,6 +1,6 @@
 // These tests run the real main on a simulated network and clock.
 import tasks
-import server/scenarios { checkpoint, close, send_sigterm, write_bytes }
+import server/scenarios { checkpoint, close, send_sigterm, wait, write_bytes }
 import ./traffic
 
 fn with_server(scenario: fn()) { scenarios.run(main, scenario) }
@@ -92,6 +92,18 @@ test "a connection that begins as HTTP is closed before its commands run" with s
     expect reply.bytes() == "" and reply.is_closed()
     expect send("hub", "ADD a probe 1.2.3.4 5\n").starts_with("OK")
     expect send("hub", "POST / HTTP/1.1\n") == "ERR unknown-command\n"
+  })
+}
+
+test "a connection that's silent for a minute is closed, and real time moves no device"
+    with scenarios {
+  with_server(() => {
+    _ = send("hub", "ADD a probe 1.2.3.4 5\n")
+    wait(55s)
+    expect send("hub", "STATUS a\n") == "OK a probing 250\n"
+    wait(61s)
+    expect write_bytes("hub", "", 1s).is_closed()
+    expect send("other", "STATUS a\n") == "OK a probing 250\n"
   })
 }
 
