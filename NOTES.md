@@ -13,3 +13,11 @@
 4. An app that asks gets every record that it doesn't already know, unless that record was just multicast.
 5. Nothing heard on the network can crash the responder, and a refused command changes nothing.
 6. Every packet that I'm handed to transmit is well formed and at most 1400 bytes.
+
+## Other rules
+- REMOVE or STATUS with an id of the wrong form gets `ERR bad-argument`, not `ERR not-found`.
+- A line that's too long gets its `ERR too-long` only once its LF arrives.
+- A live device's conflict counts toward R14's 15, and a lost tie-break doesn't.
+- A lost tie-break makes step 1 due in 1000 ms even if the device was waiting out R14's 5000 ms.
+- Only the machine's memory and open files limit connections. When those run out, a new client may take the place of one that has sent nothing yet, or else is closed with no reply.
+- The server prints `listening on 127.0.0.1:PORT` when it's ready, and stops on SIGTERM or SIGINT. It exits with 2 if PORT is missing or invalid, and with 1 if it can't listen.
