@@ -95,15 +95,23 @@ test "a connection that begins as HTTP is closed before its commands run" with s
   })
 }
 
-test "a connection that's silent for a minute is closed, and real time moves no device"
+test "a hub that has been quiet for over a minute can still remove its device" with scenarios {
+  with_server(() => {
+    _ = send("hub", "ADD a probe 10.0.0.5 80\n" + "TICK 250\n".repeat(3) + "TICK 1000\n")
+    wait(65s)
+    expect send("hub", "REMOVE a\n") == "OK M:{goodbye_of_a}\n"
+    expect send("other", "STATUS a\n") == "ERR not-found\n"
+  })
+}
+
+test "a hub may be quiet before its first line or within one, and real time moves no device"
     with scenarios {
   with_server(() => {
-    _ = send("hub", "ADD a probe 1.2.3.4 5\n")
-    wait(55s)
-    expect send("hub", "STATUS a\n") == "OK a probing 250\n"
-    wait(61s)
-    expect write_bytes("hub", "", 1s).is_closed()
-    expect send("other", "STATUS a\n") == "OK a probing 250\n"
+    (start, rest) = each(("", "STATUS a\n"), ("STATUS", " a\n"))
+    _ = send("other", "ADD a probe 10.0.0.5 80\n")
+    expect send("hub", start) == ""
+    wait(65s)
+    expect send("hub", rest) == "OK a probing 250\n"
   })
 }
 
