@@ -1,6 +1,8 @@
 // These tests run the real main on a simulated network and clock.
 import tasks
-import server/scenarios { checkpoint, close, send_sigterm, wait, write_bytes }
+import server/scenarios {
+  checkpoint, close, day, send_sigterm, wait, write_bytes, write_bytes_until,
+}
 import ./traffic
 
 fn with_server(scenario: fn()) { scenarios.run(main, scenario) }
@@ -112,6 +114,92 @@ test "a hub may be quiet before its first line or within one, and real time move
     expect send("hub", start) == ""
     wait(65s)
     expect send("hub", rest) == "OK a probing 250\n"
+  })
+}
+
+table Pause | length: Duration {
+  brief     | 1s
+  minute    | 65s
+  hour      | 1h
+  decade    | day * 3653
+}
+
+fn Pause.pass(self) { wait(@length, jumps: 2) }
+
+type Client = Int where 0 <= it < 3
+type Percent = Int where 0 <= it <= 100
+
+// A client sends some of a line, and pauses before it sends the rest and the LF.
+type Turn { client: Client, sent_first: Percent, pause: Pause }
+
+test "no pause, before a line or within one, changes a reply" (seed: Int, turns: [Turn; 8])
+    with scenarios {
+  with_server(() => {
+    exchanges = traffic.session(seed, :few_ids, turns.size)
+    for at, turn in turns {
+      client = "client-{turn.client}"
+      line = exchanges[at].line
+      cut = line.size * turn.sent_first / 100
+      expect send(client, line[..cut]) == ""
+      turn.pause.pass()
+      expect send(client, "{line[cut..]}\n") == "{exchanges[at].reply}\n"
+    }
+  })
+}
+
+// The ways in which a hub can leave the server waiting.
+type Stall = before_first_line | between_lines | within_line | within_long_line | not_reading
+
+// What a stalled hub has yet to send, and the replies that it's then due.
+type Remainder { text: Text, replies: Text }
+
+// Makes device a live, and leaves the connection "hub" stalled.
+fn stall_hub(stall: Stall) -> Remainder {
+  _ = send("other", "ADD a probe 10.0.0.5 80\n" + "TICK 250\n".repeat(3))
+  match stall {
+    :before_first_line => {
+      expect send("hub", "") == ""
+      Remainder { text: "", replies: "" }
+    }
+    :between_lines => {
+      expect send("hub", "TICK 0\n") == "OK\n"
+      Remainder { text: "", replies: "" }
+    }
+    :within_line => {
+      expect send("hub", "TICK 0\nTICK 0\r") == "OK\n"
+      Remainder { text: "\n", replies: "OK\n" }
+    }
+    :within_long_line => {
+      expect send("hub", "x".repeat(50_000)) == ""
+      Remainder { text: "\n", replies: "ERR too-long\n" }
+    }
+    :not_reading => {
+      // The replies are several times what the network holds, so the TICK has to wait.
+      lines = "ADD b pump 10.0.0.6 80\nREMOVE b\n".repeat(1000) + "TICK 5\n"
+      expect write_bytes_until("hub", lines, 0s, _ => true).bytes() == ""
+      Remainder { text: "", replies: "OK M:{probe_of_b}\nOK\n".repeat(1000) + "OK\n" }
+    }
+  }
+}
+
+test "a stalled hub holds up nobody, and gets every reply when it goes on" with scenarios {
+  with_server(() => {
+    remainder = stall_hub(each(Stall.all))
+    each(Pause.all).pass()
+    expect send("newcomer", "STATUS a\n") == "OK a live 1000\n"
+    expect send("hub", remainder.text + "REMOVE a\n") == remainder.replies + "OK M:{goodbye_of_a}\n"
+  })
+}
+
+test "a stalled hub doesn't keep the server from stopping" with scenarios {
+  with_server(() => {
+    _ = stall_hub(each(Stall.all))
+    each(Pause.all).pass()
+    since = checkpoint()
+    send_sigterm()
+    expect since.exit_codes() == [0]
+    elapsed_ms = checkpoint().at - since.at
+    expect elapsed_ms < 3000  // Replies that are on their way get 2 s.
   })
 }
 
