@@ -4,7 +4,6 @@
 - **Does an authority record of another class shorten R10's wait to 250 ms?** R6 says that such a record is ignored, so here it doesn't.
 - **Is bad PTR or SRV data malformed in a record that R6 ignores?** R5 makes no exception, so here the packet gets `ERR bad-packet`, whatever the record's class or the packet's flags.
 - **Should a connection that begins as HTTP, TLS or STUN get a reply?** The spec gives every line one. But any web page can make a browser post commands to a local port, so here that connection is closed with no reply. On a later line, the same text gets `ERR unknown-command`.
-- **May a hub stay silent for over a minute?** The spec sets no timeout, and says that no real clock is used. The server library's timeouts are kept: a connection that sends nothing, or reads none of its replies, for 60 real seconds is closed. The devices stay, and no protocol decision depends on real time.
 
 ## Rules that must always hold
 1. No two of my devices ever go by the same label, and a renamed one takes the first free number.
@@ -13,6 +12,8 @@
 4. An app that asks gets every record that it doesn't already know, unless that record was just multicast.
 5. Nothing heard on the network can crash the responder, and a refused command changes nothing.
 6. Every packet that I'm handed to transmit is well formed and at most 1400 bytes.
+7. However long my hub stays quiet, its next line on the same connection takes effect and gets its one reply.
+8. Only TICK moves the devices' clock.
 
 ## Other rules
 - REMOVE or STATUS with an id of the wrong form gets `ERR bad-argument`, not `ERR not-found`.

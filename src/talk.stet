@@ -16,6 +16,11 @@ pub shared port Shared = SharedState<Responder>
 pub const options: listener.Options = listener.Options {
   files_per_connection: 0,
   memory_per_connection: 64 << 10,
+
+  // Real time never closes a connection.
+  idle_timeout: forever,
+  read_timeout: forever,
+  write_timeout: forever,
 }
 
 pub fn handle_connection(edit connection: listener.Connection) {
