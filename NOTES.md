@@ -4,6 +4,7 @@
 - **Does an authority record of another class shorten R10's wait to 250 ms?** R6 says that such a record is ignored, so here it doesn't.
 - **Is bad PTR or SRV data malformed in a record that R6 ignores?** R5 makes no exception, so here the packet gets `ERR bad-packet`, whatever the record's class or the packet's flags.
 - **Should a connection that begins as HTTP, TLS or STUN get a reply?** The spec gives every line one. But any web page can make a browser post commands to a local port, so here that connection is closed with no reply. On a later line, the same text gets `ERR unknown-command`.
+- **With no room left, may a newcomer take the place of a hub that's slow over a later line?** Here it may not, since real time never closes a connection. So silent hubs can fill the server until they disconnect.
 
 ## Rules that must always hold
 1. No two of my devices ever go by the same label, and a renamed one takes the first free number.
@@ -20,5 +21,5 @@
 - A line that's too long gets its `ERR too-long` only once its LF arrives.
 - A live device's conflict counts toward R14's 15, and a lost tie-break doesn't.
 - A lost tie-break makes step 1 due in 1000 ms even if the device was waiting out R14's 5000 ms.
-- Only the machine's memory and open files limit connections. When those run out, a new client may take the place of one that has sent nothing yet, or else is closed with no reply.
+- Only the machine's memory and open files limit connections. When those run out, a new client may take the place of one that hasn't finished its first line, or else is closed with no reply.
 - The server prints `listening on 127.0.0.1:PORT` when it's ready, and stops on SIGTERM or SIGINT. It exits with 2 if PORT is missing or invalid, and with 1 if it can't listen.

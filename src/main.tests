@@ -203,6 +203,38 @@ test "a stalled hub doesn't keep the server from stopping" with scenarios {
   })
 }
 
+// This stands in for main on a machine that has room for only two connections.
+fn serve_two_clients() -> u8 {
+  with Shared = shared_state.new(Responder.new()) {
+    _ = listener.serve(
+      "127.0.0.1",
+      scenarios.port,
+      listener.Options { ..talk.options, max_connections: 2 },
+      _ => {},
+      connection => talk.handle_connection(edit connection),
+      (_, _) => {},
+    )
+  }
+
+  0
+}
+
+test "with no room, a newcomer only takes the place of a client that has never finished a line"
+    with scenarios {
+  scenarios.run(serve_two_clients, () => {
+    (start, rest) = each(("", "TICK 0\n"), ("TICK", " 0\n"))
+    expect send("hub", "TICK 0\n{start}") == "OK\n"
+    expect send("unused", start) == ""
+    wait(each(10s, 1h), jumps: 2)
+    expect send("newcomer", "TICK 0\n") == "OK\n"
+    expect write_bytes("unused", "", 1s).is_closed()
+
+    refused = write_bytes("latecomer", "TICK 0\n", 10s)
+    expect refused.bytes() == "" and refused.is_closed()
+    expect send("hub", rest) == "OK\n"
+  })
+}
+
 test "a shutdown doesn't wait for an idle client" with scenarios {
   with_server(() => {
     expect send("hub", "\n") == "ERR unknown-command\n"
