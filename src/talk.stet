@@ -1,5 +1,6 @@
 // Handles one connection: it reads each line, runs its command, and sends the reply.
 import shared_state { SharedState }
+import tasks
 import server/listener
 import ./command { Command }
 import ./device { Status }
@@ -24,6 +25,13 @@ pub const options: listener.Options = listener.Options {
 }
 
 pub fn handle_connection(edit connection: listener.Connection) {
+  answer_lines(edit connection) catch :closed {
+    deliver_last_replies(edit connection)
+    fail listener.EndReason.closed
+  }
+}
+
+fn answer_lines(edit connection: listener.Connection) {
   loop {
     connection.mark_idle()  // A shutdown doesn't wait for a connection that is between requests.
     line = connection.read_line(max_line_size) catch :too_long {
@@ -33,6 +41,19 @@ pub fn handle_connection(edit connection: listener.Connection) {
     }
 
     connection.send("{reply_to(line)}\n")
+  }
+}
+
+// A hub that has finished sending may still be reading. The kernel drops a closed socket's unsent
+// data after some minutes, so this waits until the hub has it all or is gone, or the server stops.
+fn deliver_last_replies(edit connection: listener.Connection) {
+  connection.flush()
+  socket = connection.socket
+  if Net.unacked_bytes(socket) == 0 { return }
+
+  Net.shutdown(socket)  // The hub sees the end right after its last reply.
+  while Net.unacked_bytes(socket) > 0 and Net.peek(socket) is not :broken {
+    if tasks.sleep(1s) is not :woke { return }
   }
 }
 
