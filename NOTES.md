@@ -1,9 +1,6 @@
 # Notes
 
 ## Open questions
-- **Does an authority record of another class shorten R10's wait to 250 ms?** R6 says that such a record is ignored, so here it doesn't.
-- **Is bad PTR or SRV data malformed in a record that R6 ignores?** R5 makes no exception, so here the packet gets `ERR bad-packet`, whatever the record's class or the packet's flags.
-- **Should a connection that begins as HTTP, TLS or STUN get a reply?** The spec gives every line one. But any web page can make a browser post commands to a local port, so here that connection is closed with no reply. On a later line, the same text gets `ERR unknown-command`.
 - **With no room left, may a newcomer take the place of a hub that's slow over a later line?** Here it may not, since real time never closes a connection. So silent hubs can fill the server until they disconnect.
 
 ## Rules that must always hold
@@ -20,7 +17,6 @@
 - REMOVE or STATUS with an id of the wrong form gets `ERR bad-argument`, not `ERR not-found`.
 - A line that's too long gets its `ERR too-long` only once its LF arrives.
 - A live device's conflict counts toward R14's 15, and a lost tie-break doesn't.
-- A lost tie-break makes step 1 due in 1000 ms even if the device was waiting out R14's 5000 ms.
 - A hub that shuts down its sending side still gets the replies to all its finished lines, however slowly it reads.
 - While a hub leaves the network's buffers full of unread replies, its later lines wait to run until it reads.
 - Only the machine's memory and open files limit connections. When those run out, a new client may take the place of one that hasn't finished its first line, or else is closed with no reply.

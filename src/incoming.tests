@@ -114,6 +114,11 @@ test "PTR data is exactly one name, and SRV data six bytes and one name, in any 
   }
 }
 
+test "bad PTR or SRV data is malformed under any flags" (flags: u16, class: u16) {
+  record = "00 {each("000c", "0021")} {class.hex(4)} 00000001 0002 0000"
+  expect parse(hex("0000 {flags.hex(4)} 0000 0001 0000 0000 {record}")) fails Malformed {}
+}
+
 fn is_well_formed(bytes: [u8]) -> Bool {
   _ = parse(bytes) catch _ { return false }
   true

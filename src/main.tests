@@ -88,12 +88,23 @@ test "a session that's spread over several connections agrees with the model" wi
   })
 }
 
-test "a connection that begins as HTTP is closed before its commands run" with scenarios {
+// How an HTTP request, a TLS handshake and a STUN request begin. None of these holds an LF.
+const browser_openings: List<List<u8>> = [
+  copy "POST / HTTP/1.1".bytes,
+  concat([[0x16, 3, 1, 0, 0xc8, 1, 0, 0, 0xc4, 3, 3], "x".repeat(32)]),
+  concat([[0, 1, 0, 8, 0x21, 0x12, 0xa4, 0x42], "x".repeat(12)]),
+]
+
+test "a connection that begins as HTTP, TLS or STUN is closed before its commands run"
+    with scenarios {
   with_server(() => {
-    reply = write_bytes("browser", "POST / HTTP/1.1\r\n\r\nADD a probe 1.2.3.4 5\n", 1s)
+    opening = browser_openings[each(0..browser_openings.size)]
+    expect send("browser", "") == ""
+    each(Pause.all).pass()
+    reply = write_bytes("browser", concat([opening, "\r\n\r\nADD a probe 1.2.3.4 5\n"]), 1s)
     expect reply.bytes() == "" and reply.is_closed()
     expect send("hub", "ADD a probe 1.2.3.4 5\n").starts_with("OK")
-    expect send("hub", "POST / HTTP/1.1\n") == "ERR unknown-command\n"
+    expect write_bytes("hub", concat([opening, "\n"]), 1s).bytes() == "ERR unknown-command\n"
   })
 }
 
@@ -305,5 +316,35 @@ test "the spec's examples" with scenarios {
       "hub",
       "RECV 0000840000000001000000000162056c6f63616c00000180010000007800040a0000c8\n",
     ) == "OK M:{probe_of_b_2}\n"
+  })
+}
+
+const announcement_of_b_2 = "000084000000000400000000"
+  + "055f74616e6b045f746370056c6f63616c00000c0001000011940016"
+  + "03622d32055f74616e6b045f746370056c6f63616c00"
+  + "03622d32055f74616e6b045f746370056c6f63616c0000218001000000780011"
+  + "00000000005003622d32056c6f63616c00"
+  + "03622d32055f74616e6b045f746370056c6f63616c000010800100001194000a096b696e643d70756d70"
+  + "03622d32056c6f63616c00000180010000007800040a000006"
+
+test "a record of another class doesn't shorten R10's gap, but its data can be malformed"
+    with scenarios {
+  with_server(() => {
+    _ = send("hub", "ADD b pump 10.0.0.6 80\n")
+    _ = send("hub", "RECV 0000840000000001000000000162056c6f63616c00000180010000007800040a0000c8\n")
+    expect send("hub", "TICK 250\n") == "OK M:{probe_of_b_2}\n"
+    expect send("other", "TICK 250\n") == "OK M:{probe_of_b_2}\n"
+    expect send("hub", "TICK 250\n") == "OK M:{announcement_of_b_2}\n"
+    expect send("hub", "TICK 250\n") == "OK\n"
+
+    // The query's authority record is of class 3, and then of class 1.
+    up_to_class = "00000000000100000001000003622d32056c6f63616c00000100010178056c6f63616c000001"
+    expect send("hub", "RECV {up_to_class}00030000007800040a000009\n") == "OK\n"
+    expect send("hub", "RECV {up_to_class}00010000007800040a000009\n")
+      == "OK M:00008400000000010000000003622d32056c6f63616c00000180010000007800040a000006\n"
+
+    expect send("hub", "RECV 0000840000000001000000000178056c6f63616c00000c00030000007800020000\n")
+      == "ERR bad-packet\n"
+    expect send("other", "POST / HTTP/1.1\n") == "ERR unknown-command\n"
   })
 }

@@ -227,3 +227,15 @@ test "from the 15th conflict on a device waits five seconds, until it has gone l
   expect responder.status("a") == live("a-16", 1000)
   expect responder.hear([rival_address("a-16")]) == [probe_of("a-16")]
 }
+
+test "a lost tie-break replaces the wait of five seconds with one of a second" {
+  var responder = with_settled(["a"])
+  for _ in 0..15 {
+    _ = responder.hear([rival_address(Id(responder.status("a").label))])
+  }
+
+  expect responder.status("a") == probing("a-15", 5000)
+  expect responder.ask([], authority: [rival_address("a-15")]).is_empty()
+  expect responder.status("a") == probing("a-15", 1000)
+  expect responder.tick(1000) == [probe_of("a-15")]
+}
