@@ -26,5 +26,7 @@ That prints `OK M:` with the first probe in hex, then `OK`, and then `OK a probi
 - Reading commands and packets, the bytes that are sent, the timing of steps, the limit on multicasts and what counts as a conflict have example tests, including the spec's.
 - Generated sessions, with damaged packets among them, get the same replies as a plain model in src/model.tests (P6). In those sessions a refused command changes nothing (P4), and every packet sent is well formed and at most 1400 bytes (P5).
 - src/main.tests covers line endings, long lines and clients that act at once. test/run.stet runs the built server with 64 devices, 9000-byte packets and 500 clients.
+- Real time closes no connection and moves no device. In src/main.tests, hubs pause for up to a simulated decade before a line, within one or without reading. They still get every reply, other clients are served, and SIGTERM stops the server.
+- A hub that has finished sending keeps its connection until it has its replies (test/half_closed.stet). slow/stalls.stet stalls hubs on the built server for seven real minutes, so the gate leaves it out. Run it by `PROGRAM=$PWD/tmp/main PORT=5300 stet run slow/stalls.stet`.
 
 Overflow and indexes that aren't proved safe are checked at run time. A failed check in a command would close that one connection, and leave the devices as they were.
