@@ -1,3 +1,5 @@
+import ./model_lines { Request }
+
 test "ADD takes each field up to its limits" {
   expect parse("ADD a-1 pump 0.10.200.255 65535")
     == :add(Equipment { id: "a-1", kind: :pump, address: [0, 10, 200, 255], port: 65_535 })
@@ -54,4 +56,73 @@ test "RECV takes pairs of hex digits in either case" {
   expect parse("RECV 00aBFf") == :receive([0x00, 0xab, 0xff])
   expect parse("RECV") fails :missing_argument
   expect parse(each("RECV ", "RECV 0", "RECV 0g", "RECV 0x00", "RECV 00 00")) fails :bad_argument
+}
+
+fn request_of(line: [u8]) -> Request {
+  match parse(line) catch refusal { return :refused(refusal.code) } {
+    :add(equipment) => :add(equipment.id, equipment.kind.name, equipment.address, equipment.port)
+    :remove(id) => :remove(id)
+    :receive(bytes) => :receive(bytes)
+    :tick(elapsed) => :tick(elapsed)
+    :status(id) => :status(id)
+  }
+}
+
+fn check_against_model(line: [u8]) {
+  expect (line, request_of(line)) == (line, model_lines.read_request(line))
+}
+
+// Each field is at one of its limits in some line, so that one edit takes it past.
+const valid_lines: List<Text> = [
+  "ADD a-1 pump 0.10.249.255 65535",
+  "ADD {"z".repeat(40)} probe 255.255.255.0 1",
+  "REMOVE a-9",
+  "STATUS z",
+  "RECV 09afAF",
+  "TICK 0",
+  "TICK 86400000",
+]
+
+test "the model reads a line the same way, whatever one byte is changed, added or dropped" {
+  line = valid_lines[each(0..valid_lines.size)].bytes
+  expect request_of(line) is not :refused(_)
+  for at in 0..=line.size {
+    rest = line[min(at + 1, line.size)..]
+    check_against_model(line[..at])
+    check_against_model(line[..at] + rest)
+    for byte in 0..256 {
+      check_against_model(concat([line[..at], [u8(byte)], rest]))
+      check_against_model(concat([line[..at], [u8(byte)], line[at..]]))
+    }
+  }
+}
+
+test "the model reads a line the same way, with any number of good, bad and empty fields" {
+  word = each("ADD", "REMOVE", "RECV", "TICK", "STATUS", "tick", "")
+  var lines: List<Text> = [word]
+  for count in 0..=5 {
+    for line in lines { check_against_model(line) }
+    if count == 5 { break }
+    lines = lines.flat_map(line => ["10", "pump", "1.2.3.4", ""].map(field => "{line} {field}"))
+  }
+}
+
+test "a number that's too large for a machine word doesn't wrap into range" {
+  for number in ["257", "65537", "4294967297", "9223372036854775809", "18446744073709551617"] {
+    check_against_model("TICK {number}")
+    check_against_model("ADD a pump 1.2.3.4 {number}")
+    check_against_model("ADD a pump 1.2.3.{number} 5")
+  }
+}
+
+test "the model reads arbitrary bytes the same way, in any field" (bytes: List<u8>) {
+  check_against_model(bytes)
+  for line in valid_lines {
+    fields = line.split(' ').map(field => copy field.bytes)
+    for at in 0..fields.size {
+      var changed = copy fields
+      changed[at] = bytes
+      check_against_model(changed.join(" "))
+    }
+  }
 }
