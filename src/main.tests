@@ -3,12 +3,12 @@ import tasks
 import server/scenarios {
   checkpoint, close, day, send_sigterm, wait, write_bytes, write_bytes_until,
 }
-import ./traffic
+import ./traffic { Setting }
 
 fn with_server(scenario: fn()) { scenarios.run(main, scenario) }
 
 // Sends text on the named connection, which stays open, and returns what arrives within a second.
-fn send(connection: Str, text: Str) -> Text {
+fn send(connection: Str, text: [u8]) -> Text {
   write_bytes(connection, text, 1s).bytes().utf8_lossy()
 }
 
@@ -82,8 +82,10 @@ test "ticks from several clients take effect one at a time" with scenarios {
 
 test "a session that's spread over several connections agrees with the model" with scenarios {
   with_server(() => {
-    for at, exchange in traffic.session(each(0..3), :few_ids, 200) {
-      expect send("client-{at % 3}", "{exchange.line}\n") == "{exchange.reply}\n"
+    for at, exchange in traffic.session(each(0..3), each(Setting.few_ids, :garbled), 200) {
+      // Only one CR is dropped, so a line that ends in one needs another.
+      end = if at % 2 == 0 or exchange.line.ends_with("\r") { "\r\n" } else { "\n" }
+      expect send("client-{at % 3}", concat([exchange.line, end])) == "{exchange.reply}\n"
     }
   })
 }
@@ -153,7 +155,7 @@ test "no pause, before a line or within one, changes a reply" (seed: Int, turns:
       cut = line.size * turn.sent_first / 100
       expect send(client, line[..cut]) == ""
       turn.pause.pass()
-      expect send(client, "{line[cut..]}\n") == "{exchanges[at].reply}\n"
+      expect send(client, concat([line[cut..], "\n"])) == "{exchanges[at].reply}\n"
     }
   })
 }

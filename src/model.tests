@@ -1,6 +1,7 @@
 // A slow, plain model of R1 to R15. It's written from the spec, and shares nothing with the
 // program.
 import codec
+import ./model_lines
 import ./model_packets { Entry, Labels, Message, labels_of, read_message, write_message }
 
 pub data Device {
@@ -77,26 +78,37 @@ fn of_class(entries: [Entry], classes: [Int]) -> List<Entry> {
   entries.filter(entry => classes.has(entry.class % 0x8000))
 }
 
-pub fn Model.add(edit self, id: Str, kind: Str, address: [u8; 4], port: u16) -> Text {
+pub fn Model.reply(edit self, line: [u8]) -> Text {
+  match model_lines.read_request(line) {
+    :add(id, kind, address, port) => @add(id, kind, address, port)
+    :remove(id) => @remove(id)
+    :receive(packet) => @receive(packet)
+    :tick(ms) => @tick(ms)
+    :status(id) => @status(id)
+    :refused(code) => "ERR {code}"
+  }
+}
+
+fn Model.add(edit self, id: Str, kind: Str, address: [u8; 4], port: u16) -> Text {
   if @devices.any(device => device.id == id or device.label == id) { return "ERR duplicate" }
   if @devices.size == 64 { return "ERR full" }
   @devices.push(Device { id, kind, address, port, label: id, due: @clock })
   "OK{@run_steps()}"
 }
 
-pub fn Model.remove(edit self, id: Str) -> Text {
+fn Model.remove(edit self, id: Str) -> Text {
   at = @devices.find_where(device => device.id == id) else return "ERR not-found"
   device = @devices.remove(at)
   if not device.is_live() { return "OK" }
   "OK" + field("M", response(device.records().map(record => Entry { ..record, ttl: 0 })))
 }
 
-pub fn Model.tick(edit self, ms: Int) -> Text {
+fn Model.tick(edit self, ms: Int) -> Text {
   @clock += ms
   "OK{@run_steps()}"
 }
 
-pub fn Model.status(self, id: Str) -> Text {
+fn Model.status(self, id: Str) -> Text {
   device = @devices.first_where(device => device.id == id) else return "ERR not-found"
   wait = if device.step == 6 { "-" } else { "{device.due - @clock}" }
   "OK {device.label} {if device.is_live() { "live" } else { "probing" }} {wait}"

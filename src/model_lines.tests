@@ -1,7 +1,8 @@
 // A slow, plain reader of command lines, for the model. It's written from the spec, works a byte at
 // a time, and shares nothing with the program.
 
-pub type Request = add(Text, Text, [u8; 4], u16)
+pub type Request =
+  | add(Text, Text, [u8; 4], u16)
   | remove(Text)
   | receive(List<u8>)
   | tick(Int)

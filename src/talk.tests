@@ -49,6 +49,10 @@ test "the made-up sessions reach the rare cases" {
   expect crowded.any(exchange => exchange.reply == "ERR full")
   expect crowded.any(exchange => exchange.reply.count(" U:") > 1)
   expect crowded.any(exchange => exchange.reply.contains(" M:") and exchange.reply.contains(" U:"))
+
+  garbled = traffic.session(0, :garbled, 1500).map(exchange => exchange.reply)
+  expect Refusal.all.all(refusal => refusal is :full or garbled.has("ERR {refusal.code}"))
+  expect garbled.any(reply => reply.contains(" live "))
 }
 
 test "any bytes handed to RECV get the model's reply" (bytes: List<u8>) {

@@ -5,44 +5,65 @@ import random
 import ./model { Model }
 import ./model_packets { Entry, Labels, Message, labels_of, write_message }
 
-pub data Exchange { line: Text, reply: Text }
+pub data Exchange { line: List<u8>, reply: Text }
 
 // Few ids make labels collide, and many fill both the table and the packets. In a hostile session
-// devices seldom go live, so their conflicts add up.
-pub type Setting = few_ids | many_ids | hostile
+// devices seldom go live, so their conflicts add up. A garbled one has few ids, and damaged lines.
+pub type Setting = few_ids | many_ids | hostile | garbled
 
 // The session ends by asking for each device's status.
 pub fn session(seed: Int, setting: Setting, length: Int) -> List<Exchange> {
-  var traffic = Traffic { rng: random.new(seed), setting }, exchanges = List<Exchange>()
+  var traffic = Traffic { rng: random.new(seed), setting }
   if setting is :many_ids {
-    for _ in 0..70 { exchanges.push(traffic.add()) }
+    for _ in 0..70 { traffic.send(traffic.add()) }
   }
 
-  for _ in 0..length { exchanges.push(traffic.next()) }
-  exchanges + traffic.model.devices.map(device => traffic.status(device.id))
+  for _ in 0..length {
+    var line = traffic.next().into_bytes()
+    while setting is :garbled and traffic.rng.chance(0.4) { traffic.damage(edit line) }
+    traffic.send(line)
+  }
+
+  for id in traffic.model.devices.map(device => device.id) { traffic.send("STATUS {id}") }
+  traffic.exchanges
 }
 
-type Traffic { rng: random.Rng, setting: Setting, model: Model = Model {} }
+type Traffic {
+  rng: random.Rng,
+  setting: Setting,
+  model: Model = Model {},
+  exchanges: List<Exchange> = [],
+}
+
+fn Traffic.send(edit self, line: [u8]) {
+  reply = @model.reply(line)
+  @exchanges.push(Exchange { line, reply })
+}
 
 fn Traffic.pick<T: Copy>(edit self, choices: [T]) -> T { copy choices[@rng.below(choices.size)] }
 
-fn Traffic.next(edit self) -> Exchange {
+fn Traffic.next(edit self) -> Text {
   match @rng.below(if @setting is :hostile { 100 } else { 30 }) {
-    0 => {
-      id = @id()
-      Exchange { line: "REMOVE {id}", reply: @model.remove(id) }
-    }
+    0 => "REMOVE {@id()}"
     1..=3 => @add()
-    4..=7 => {
-      id = @id()
-      @status(id)
-    }
-    8..=17 => {
-      ms = @pick([0, 1, 249, 250, 250, 250, 499, 750, 999, 1000, 4999, 86_400_000])
-      Exchange { line: "TICK {ms}", reply: @model.tick(ms) }
-    }
+    4..=7 => "STATUS {@id()}"
+    8..=17 => "TICK {@pick([0, 1, 249, 250, 250, 250, 499, 750, 999, 1000, 4999, 86_400_000])}"
     18..=27 => @receive(0x0000)
     else => @receive(0x8400)
+  }
+}
+
+// The line may still be valid afterward. It never gains an LF, which would make it two lines.
+fn Traffic.damage(edit self, edit line: List<u8>) {
+  at = @rng.below(line.size + 1)
+  byte = if @rng.chance(0.8) { @pick("  0019afgA-+.\r\t".bytes) } else { u8(@rng.below(256)) }
+  if byte == '\n' { return }
+  match @rng.below(5) {
+    0 => line.truncate(at)
+    1 if at < line.size => line.remove_range(at, at + 1)
+    2 if at < line.size => line[at] = byte
+    3 => line.push(byte)
+    else => line.insert(at, byte)
   }
 }
 
@@ -54,22 +75,15 @@ fn Traffic.id(edit self) -> Text {
   "a" + @pick(["", "", "-2", "-3", "-4", "-2-2"])
 }
 
-fn Traffic.status(self, id: Str) -> Exchange {
-  Exchange { line: "STATUS {id}", reply: @model.status(id) }
-}
-
-fn Traffic.add(edit self) -> Exchange {
+fn Traffic.add(edit self) -> Text {
   id = @id()
   kind = @pick(["probe", "pump"])
   host = u8(@rng.below(256))
   port = u16(@pick([1, 80, 0x4161, 65_535]))
-  Exchange {
-    line: "ADD {id} {kind} 10.0.65.{host} {port}",
-    reply: @model.add(id, kind, [10, 0, 65, host], port),
-  }
+  "ADD {id} {kind} 10.0.65.{host} {port}"
 }
 
-fn Traffic.receive(edit self, flags: Int) -> Exchange {
+fn Traffic.receive(edit self, flags: Int) -> Text {
   var message = Message { flags }
   if @rng.chance(0.2) { message.flags ^= 1 << @rng.below(16) }
   for _ in 0..@rng.below(4) { message.questions.push(@question()) }
@@ -87,7 +101,7 @@ fn Traffic.receive(edit self, flags: Int) -> Exchange {
     else => {}
   }
 
-  Exchange { line: "RECV {codec.hex(packet)}", reply: @model.receive(packet) }
+  "RECV {codec.hex(packet)}"
 }
 
 fn Traffic.own_records(edit self) -> List<Entry> {
