@@ -7,6 +7,9 @@ import ./refusal { Refusal }
 pub type Command = add(Equipment) | remove(Id) | receive(List<u8>) | tick(Elapsed) | status(Id)
 
 pub fn parse(line: [u8]) -> Command fails Refusal {
+  claim never panics
+  claim terminates
+
   // Every valid field is ASCII, so a byte that's replaced here is refused either way.
   text = line.utf8_lossy()
   parse_fields(text.split(' ').list()) else fail Refusal.bad_argument

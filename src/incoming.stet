@@ -17,6 +17,9 @@ pub type Packet = query(Query) | response(List<Record>) | ignored
 pub data Malformed {}
 
 pub fn parse(bytes: [u8]) -> Packet fails Malformed {
+  claim never panics
+  claim terminates
+
   var reader = Reader { bytes, at: 0 }
   _ = reader.be16()  // The id has no effect.
   flags = reader.be16()
