@@ -1,6 +1,7 @@
 // Writes the packets that the hub transmits.
 import codec
 import ./dns { Question, Record }
+import ./wire
 
 const max_packet_size = 1400
 const header_size = 12
@@ -18,20 +19,33 @@ pub fn Transmission.field(self) -> Text {
 }
 
 pub fn probe(questions: [Question], authority: [Record]) -> List<u8> {
+  claim result == wire.probe(questions, authority)
+
   var packet = header(query_flags, questions: questions.size, authority: authority.size)
-  for question in questions {
-    packet.extend(question.name)
-    packet.put_be16(question.record_type)
-    packet.put_be16(class(has_top_bit: question.wants_unicast))
+  spec start = packet
+  for at, question in questions {
+    invariant packet == start + wire.questions(questions[..at])
+
+    put_question(edit packet, question)
   }
 
-  for record in authority { put_record(edit packet, record, flushes_cache: false) }
+  for at, record in authority {
+    invariant packet == start + wire.questions(questions) + wire.authority(authority[..at])
+
+    put_record(edit packet, record, flushes_cache: false)
+  }
+
   packet
 }
 
 pub fn response(answers: [Record]) -> List<u8> {
+  claim result == wire.response(answers)
+
   var packet = header(response_flags, answers: answers.size)
-  for record in answers {
+  spec start = packet
+  for at, record in answers {
+    invariant packet == start + wire.answers(answers[..at])
+
     put_record(edit packet, record, flushes_cache: record.record_type != dns.type_ptr)
   }
 
@@ -57,6 +71,8 @@ pub fn responses(answers: [Record]) -> List<List<u8>> {
 }
 
 fn header(flags: u16, questions: Size = 0, answers: Size = 0, authority: Size = 0) -> List<u8> {
+  claim result == wire.header(flags, questions, answers, authority)
+
   var packet = List<u8>()
   for field in [0, flags, u16(questions), u16(answers), u16(authority), 0] {
     packet.put_be16(field)
@@ -65,7 +81,17 @@ fn header(flags: u16, questions: Size = 0, answers: Size = 0, authority: Size = 
   packet
 }
 
+fn put_question(edit packet: List<u8>, question: Question) {
+  claim packet == old packet + wire.question(question)
+
+  packet.extend(question.name)
+  packet.put_be16(question.record_type)
+  packet.put_be16(class(has_top_bit: question.wants_unicast))
+}
+
 fn put_record(edit packet: List<u8>, record: Record, flushes_cache: Bool) {
+  claim packet == old packet + wire.record(record, flushes_cache)
+
   packet.extend(record.name)
   packet.put_be16(record.record_type)
   packet.put_be16(class(has_top_bit: flushes_cache))
