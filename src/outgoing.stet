@@ -52,23 +52,49 @@ pub fn response(answers: [Record]) -> List<u8> {
   packet
 }
 
-// Spreads answers over responses, each of which takes records until the next wouldn't fit (R11).
 pub fn responses(answers: [Record]) -> List<List<u8>> {
-  var packets = List<List<u8>>(), first = 0, packet_size = header_size
+  claim result == batches(answers).map(batch => wire.response(batch))
+
+  batches(answers).map(batch => response(batch))
+}
+
+// Spreads answers over responses, each of which takes records until the next wouldn't fit (R11).
+pub fn batches(answers: [Record]) -> List<List<Record>> {
+  claim is_packing(result, answers)
+
+  var full = List<List<Record>>(), batch = List<Record>(), packet_size = header_size
   for at, record in answers {
+    invariant full.flat_map(each => each) + batch == answers[..at]
+    invariant packet_size == wire.response(batch).size
+    invariant if at > 0 { not batch.is_empty() } else { full.is_empty() }
+    invariant batch.size <= 1 or packet_size <= 1400
+    invariant every each in full { each.size == 1 or (each.size > 1 and fits(each)) }
+    invariant every i in 1..full.size { not fits(full[i - 1] + [full[i][0]]) }
+    invariant if full.last() is some(last) { not fits(last + [batch[0]]) }
+
     size = record.name.size + record_fields_size + record.data.size
-    if at > first and packet_size + size > max_packet_size {
-      packets.push(response(answers[first..at]))
-      first = at
+    if not batch.is_empty() and packet_size + size > max_packet_size {
+      full.push(replace(edit batch, []))
       packet_size = header_size
     }
 
+    batch.push(record)
     packet_size += size
   }
 
-  if first < answers.size { packets.push(response(answers[first..])) }
-  packets
+  if not batch.is_empty() { full.push(batch) }
+  full
 }
+
+// The batches hold the answers in order. None is empty, none is too large unless its one record is,
+// and none has room for the record after it.
+pub spec fn is_packing(parts: [List<Record>], answers: [Record]) -> Bool {
+  parts.flat_map(each => each) == answers
+    and (every each in parts { each.size == 1 or (each.size > 1 and fits(each)) })
+    and every i in 1..parts.size { not fits(parts[i - 1] + [parts[i][0]]) }
+}
+
+pub spec fn fits(answers: [Record]) -> Bool { wire.response(answers).size <= 1400 }
 
 fn header(flags: u16, questions: Size = 0, answers: Size = 0, authority: Size = 0) -> List<u8> {
   claim result == wire.header(flags, questions, answers, authority)
