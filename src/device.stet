@@ -37,6 +37,15 @@ pub type Device {
   // announces every record as it goes live, so no history from before that is ever read.
   multicast_ages_ms: [Int; 4] = [repeat_gap_ms; 4],
 }
+  claim @identity.describes(@equipment)
+  claim @label_number >= 1
+  claim @identity.label
+    == if @label_number == 1 {
+      @equipment.id.bytes
+    } else {
+      rename.label_of(@equipment.id, @label_number)
+    }
+  claim every method except [resolve_conflict] { @label_number == old @label_number }
 
 pub data Answers { multicast: List<Record> = [], unicast: List<Record> = [] }
 
@@ -114,6 +123,17 @@ pub fn Device.has_conflict(self, records: [Record]) -> Bool {
 
 // Starts probing again, under a new label unless the device was live (R14).
 pub fn Device.resolve_conflict(edit self, labels_in_use: [Text]) {
+  claim @equipment == old @equipment
+  claim if (old self).is_live() {
+    @identity.label == old @identity.label
+  } else {
+    not labels_in_use.has(@identity.label)
+      and @label_number > old @label_number
+      and every skipped in old @label_number + 1..@label_number {
+        rename.is_in_use(@equipment.id, skipped, labels_in_use)
+      }
+  }
+
   if not @is_live() {
     @label_number = rename.next_number(@equipment.id, @label_number, labels_in_use)
     @identity = Frozen.of(Identity.new(@equipment, rename.numbered(@equipment.id, @label_number)))

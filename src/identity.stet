@@ -4,7 +4,8 @@ import ./equipment { Equipment }
 import ./outgoing
 import ./tie_break { Entry, Outcome }
 
-const service = "_tank._tcp.local"
+const service_name = dns.name_of("_tank._tcp.local")
+const domain_name = dns.name_of("local")
 const long_ttl: u32 = 4500
 const short_ttl: u32 = 120
 
@@ -14,19 +15,34 @@ pub type Identity {
   pub readonly host_name: Name,
   pub readonly records: [Record; 4],  // PTR, SRV, TXT and A, in that order
 }
+  claim 1 <= @label.size <= 63
+  claim @instance_name == [u8(@label.size)] + @label + tank_tcp_local()
+  claim @host_name == [u8(@label.size)] + @label + local()
+  claim is_row(@records[0], 12, tank_tcp_local(), 4500) and @records[0].data == @instance_name
+  claim is_row(@records[1], 33, @instance_name, 120)
+    and @records[1].data.size >= 6
+    and @records[1].data[6..] == @host_name
+  claim is_row(@records[2], 16, @instance_name, 4500) and @records[2].data.size <= 11
+  claim is_row(@records[3], 1, @host_name, 120) and @records[3].data.size == 4
+
+spec fn local() -> [u8] { [5] + "local" + [0] }
+spec fn tank_tcp_local() -> [u8] { [5] + "_tank" + [4] + "_tcp" + local() }
+
+// A row of R1's table, apart from its data.
+spec fn is_row(record: Record, record_type: u16, name: [u8], ttl: u32) -> Bool {
+  record.record_type == record_type and record.name == name and record.ttl == ttl
+}
 
 pub fn Identity.new(equipment: Equipment, label: Str) -> Identity {
-  instance_name = dns.name_of("{label}.{service}")
-  host_name = dns.name_of("{label}.local")
+  proved require 1 <= label.size <= 63
+  claim result.label == label and result.describes(equipment)
+
+  instance_name = dns.with_length(label) + service_name
+  host_name = dns.with_length(label) + domain_name
   location = concat([[0, 0, 0, 0], equipment.port.be_bytes(), host_name])
   description = dns.with_length("kind={equipment.kind.name}")
   records = [
-    Record {
-      name: dns.name_of(service),
-      record_type: dns.type_ptr,
-      ttl: long_ttl,
-      data: instance_name,
-    },
+    Record { name: service_name, record_type: dns.type_ptr, ttl: long_ttl, data: instance_name },
     Record { name: instance_name, record_type: dns.type_srv, ttl: short_ttl, data: location },
     Record { name: instance_name, record_type: dns.type_txt, ttl: long_ttl, data: description },
     Record {
@@ -37,6 +53,14 @@ pub fn Identity.new(equipment: Equipment, label: Str) -> Identity {
     },
   ]
   Identity { label, instance_name, host_name, records }
+}
+
+// Whether the records give this equipment's port, kind and address.
+pub spec fn Identity.describes(self, equipment: Equipment) -> Bool {
+  @records[1].data[..6] == [0, 0, 0, 0] + big_endian_bytes(equipment.port, 2)
+    and @records[2].data
+      == if equipment.kind is :probe { [10] + "kind=probe" } else { [9] + "kind=pump" }
+    and @records[3].data == equipment.address[..]
 }
 
 pub fn Identity.position_of(self, record: Record) -> Size {

@@ -24,9 +24,9 @@ pub fn next_number(id: Str, last_number: Int, labels_in_use: [Text]) -> Int {
   number
 }
 
-spec fn label_of(id: [u8], number: Int) -> [u8] { id + "-" + signed_decimal(number) }
+pub spec fn label_of(id: [u8], number: Int) -> [u8] { id + "-" + signed_decimal(number) }
 
-spec fn is_in_use(id: [u8], number: Int, labels: [Text]) -> Bool {
+pub spec fn is_in_use(id: [u8], number: Int, labels: [Text]) -> Bool {
   any label in labels { label == label_of(id, number) }
 }
 

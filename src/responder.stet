@@ -72,9 +72,18 @@ fn Responder.answer(edit self, query: Query) -> List<Transmission> {
 // A label that one device gives up here is free for the devices after it.
 fn Responder.resolve_conflicts(edit self, records: [Record]) {
   for at in 0..@devices.size {
+    invariant @devices.size == old @devices.size
+    invariant @devices.all_distinct(device => device.equipment.id)
+    invariant @devices.all_distinct(device => device.identity.label)
+
     if @devices[at].has_conflict(records) {
       labels_in_use = @labels()
+      spec was = @devices
+      prove every i in 0..was.size { labels_in_use[i] == was[i].identity.label }
       @devices[at].resolve_conflict(labels_in_use)
+      prove every i in 0..was.size {
+        i == at or @devices[at].identity.label != was[i].identity.label
+      }
     }
   }
 }
