@@ -5,6 +5,7 @@ import ./dns { Record }
 import ./equipment { Equipment }
 import ./identity { Identity }
 import ./incoming { Query }
+import ./outgoing { Datagram }
 import ./rename
 import ./suppression
 
@@ -71,7 +72,7 @@ pub fn Device.pass_time(edit self, elapsed: Elapsed) {
 }
 
 // Runs the next step if it's due, and returns the packet to multicast (R2).
-pub fn Device.run_due_step(edit self) -> List<u8>? {
+pub fn Device.run_due_step(edit self) -> Datagram? {
   pending = try @pending
   if pending.wait_ms > 0 { return none }
   step = pending.step

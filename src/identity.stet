@@ -1,8 +1,9 @@
 // The names and records that a device has under one label (R1), and the packets that carry them.
 import ./dns { Name, Question, Record }
 import ./equipment { Equipment }
-import ./outgoing
+import ./outgoing { Datagram }
 import ./tie_break { Entry, Outcome }
+import ./wire
 
 const service_name = dns.name_of("_tank._tcp.local")
 const domain_name = dns.name_of("local")
@@ -24,6 +25,7 @@ pub type Identity {
     and @records[1].data[6..] == @host_name
   claim is_row(@records[2], 16, @instance_name, 4500) and @records[2].data.size <= 11
   claim is_row(@records[3], 1, @host_name, 120) and @records[3].data.size == 4
+  claim every record in @records { wire.record_size(record) <= 200 }
 
 spec fn local() -> [u8] { [5] + "local" + [0] }
 spec fn tank_tcp_local() -> [u8] { [5] + "_tank" + [4] + "_tcp" + local() }
@@ -70,7 +72,7 @@ pub fn Identity.position_of(self, record: Record) -> Size {
 // The records at the device's own two names. The PTR's name is shared by every device.
 fn Identity.unique_records(self) -> [Record] { @records[1..] }
 
-pub fn Identity.probe(self) -> List<u8> {
+pub fn Identity.probe(self) -> Datagram {
   questions = [
     Question { name: @instance_name, record_type: dns.type_any, wants_unicast: true },
     Question { name: @host_name, record_type: dns.type_any, wants_unicast: true },
@@ -78,9 +80,9 @@ pub fn Identity.probe(self) -> List<u8> {
   outgoing.probe(questions, @unique_records())
 }
 
-pub fn Identity.announcement(self) -> List<u8> { outgoing.response(@records) }
+pub fn Identity.announcement(self) -> Datagram { outgoing.response(@records) }
 
-pub fn Identity.goodbye(self) -> List<u8> {
+pub fn Identity.goodbye(self) -> Datagram {
   outgoing.response(@records.map(record => Record { ..record, ttl: 0 }))
 }
 

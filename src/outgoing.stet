@@ -9,17 +9,22 @@ const record_fields_size = 10  // type, class, TTL and data length
 const query_flags: u16 = 0x0000
 const response_flags: u16 = 0x8400
 
-pub type Transmission = multicast(List<u8>) | unicast(List<u8>)
+// Every packet that the hub is handed is one of these, and only this module can make one (P5).
+pub type Datagram { pub readonly bytes: List<u8> }
+  claim @bytes.size <= 1400
+
+pub type Transmission = multicast(Datagram) | unicast(Datagram)
 
 pub fn Transmission.field(self) -> Text {
   match self {
-    :multicast(packet) => "M:{codec.hex(packet)}"
-    :unicast(packet) => "U:{codec.hex(packet)}"
+    :multicast(packet) => "M:{codec.hex(packet.bytes)}"
+    :unicast(packet) => "U:{codec.hex(packet.bytes)}"
   }
 }
 
-pub fn probe(questions: [Question], authority: [Record]) -> List<u8> {
-  claim result == wire.probe(questions, authority)
+pub fn probe(questions: [Question], authority: [Record]) -> Datagram {
+  proved require wire.probe(questions, authority).size <= 1400
+  claim result.bytes == wire.probe(questions, authority)
 
   var packet = header(query_flags, questions: questions.size, authority: authority.size)
   spec start = packet
@@ -35,11 +40,12 @@ pub fn probe(questions: [Question], authority: [Record]) -> List<u8> {
     put_record(edit packet, record, flushes_cache: false)
   }
 
-  packet
+  Datagram { bytes: packet }
 }
 
-pub fn response(answers: [Record]) -> List<u8> {
-  claim result == wire.response(answers)
+pub fn response(answers: [Record]) -> Datagram {
+  proved require fits(answers)
+  claim result.bytes == wire.response(answers)
 
   var packet = header(response_flags, answers: answers.size)
   spec start = packet
@@ -49,13 +55,25 @@ pub fn response(answers: [Record]) -> List<u8> {
     put_record(edit packet, record, flushes_cache: record.record_type != dns.type_ptr)
   }
 
-  packet
+  Datagram { bytes: packet }
 }
 
-pub fn responses(answers: [Record]) -> List<List<u8>> {
-  claim result == batches(answers).map(batch => wire.response(batch))
+pub fn responses(answers: [Record]) -> List<Datagram> {
+  proved require every record in answers { fits([record]) }
+  claim result.map(packet => packet.bytes) == batches(answers).map(batch => wire.response(batch))
 
-  batches(answers).map(batch => response(batch))
+  parts = batches(answers)
+  var packets = List<Datagram>()
+  for at, batch in parts {
+    invariant packets.size == at
+      and every i in 0..at { packets[i].bytes == wire.response(parts[i]) }
+
+    prove answers.has(batch[0])
+    prove if batch.size == 1 { batch == [batch[0]] }
+    packets.push(response(batch))
+  }
+
+  packets
 }
 
 // Spreads answers over responses, each of which takes records until the next wouldn't fit (R11).

@@ -3,7 +3,7 @@ fn record_of_size(size: Int) -> Record {
 }
 
 fn packet_sizes(record_sizes: [Int]) -> List<Int> {
-  responses(record_sizes.map(size => record_of_size(size))).map(packet => packet.size)
+  responses(record_sizes.map(size => record_of_size(size))).map(packet => packet.bytes.size)
 }
 
 test "a response takes records until the next would push it past 1400 bytes" {

@@ -2,22 +2,38 @@
 import ./dns { Question, Record }
 
 pub spec fn probe(asked: [Question], records: [Record]) -> [u8] {
+  opaque
+
+  claim result.size == 12 + asked.sum(question_size) + records.sum(record_size)
+
   header(0x0000, asked.size, 0, records.size) + questions(asked) + authority(records)
 }
 
 pub spec fn response(records: [Record]) -> [u8] {
+  opaque
+
+  claim result.size == 12 + records.sum(record_size)
+
   header(0x8400, 0, records.size, 0) + answers(records)
 }
 
-pub spec fn questions(asked: [Question]) -> [u8] { asked.flat_map(question) }
+pub spec fn questions(asked: [Question]) -> [u8] {
+  claim result.size == asked.sum(question_size) by { sizes_add_up(asked, question, question_size) }
 
-// In a response, every record but a PTR carries the cache-flush bit (R1). In a probe, none does
-// (R4).
-pub spec fn answers(records: [Record]) -> [u8] {
-  records.flat_map(own => record(own, own.record_type != 12))
+  asked.flat_map(question)
 }
 
-pub spec fn authority(records: [Record]) -> [u8] { records.flat_map(own => record(own, false)) }
+pub spec fn answers(records: [Record]) -> [u8] {
+  claim result.size == records.sum(record_size) by { sizes_add_up(records, answer, record_size) }
+
+  records.flat_map(answer)
+}
+
+pub spec fn authority(records: [Record]) -> [u8] {
+  claim result.size == records.sum(record_size) by { sizes_add_up(records, proposal, record_size) }
+
+  records.flat_map(proposal)
+}
 
 pub spec fn header(
   flags: Int,
@@ -37,7 +53,14 @@ pub spec fn question(asked: Question) -> [u8] {
   asked.name + be16(asked.record_type) + class(asked.wants_unicast)
 }
 
+// In a response, every record but a PTR carries the cache-flush bit (R1). In a probe, none does
+// (R4).
+spec fn answer(own: Record) -> [u8] { record(own, own.record_type != 12) }
+spec fn proposal(own: Record) -> [u8] { record(own, false) }
+
 pub spec fn record(own: Record, flushes_cache: Bool) -> [u8] {
+  claim result.size == record_size(own)
+
   own.name
     + be16(own.record_type)
     + class(flushes_cache)
@@ -46,8 +69,18 @@ pub spec fn record(own: Record, flushes_cache: Bool) -> [u8] {
     + own.data
 }
 
+spec fn question_size(asked: Question) -> Int { asked.name.size + 4 }
+pub spec fn record_size(own: Record) -> Int { own.name.size + 10 + own.data.size }
+
 spec fn class(has_top_bit: Bool) -> [u8] {
   be16(if has_top_bit { 0x8001 } else { 0x0001 })
 }
 
 spec fn be16(number: Int) -> [u8] { big_endian_bytes(number, 2) }
+
+proof fn sizes_add_up<T: Exact>(items: [T], bytes_of: fn(T) -> [u8], size_of: fn(T) -> Int) {
+  require every item in items { bytes_of(item).size == size_of(item) }
+  claim items.flat_map(bytes_of).size == items.sum(size_of)
+
+  if not items.is_empty() { sizes_add_up(items[..items.size - 1], bytes_of, size_of) }
+}
