@@ -1,5 +1,6 @@
 // Reads the packets that the hub hears (R5), and leaves out what's ignored (R6).
 import ./dns { Name, Question, Record }
+import ./wire
 
 const max_name_size = 255
 const max_label_size = 63
@@ -39,6 +40,9 @@ pub fn parse(bytes: [u8]) -> Packet fails Malformed {
 }
 
 type Reader { bytes: [u8], at: Int }
+  claim every method { @bytes == old @bytes }
+
+spec fn Reader.is_before(self, part: [u8]) -> Bool { appears_at(@bytes, part, @at) }
 
 fn Reader.questions(edit self, count: u16) -> List<Question> fails Malformed {
   var questions = List<Question>()
@@ -74,6 +78,14 @@ fn without_top_bit(class: u16) -> u16 { class & ~dns.class_top_bit }
 
 // Reads `size` bytes of data, and expands the name in it if its type has one.
 fn Reader.record_data(edit self, record_type: u16, size: u16) -> List<u8> fails Malformed {
+  claim every written: List<u8> {
+    if wire.is_data(record_type, written)
+        and written.size == size
+        and (old self).is_before(written) {
+      succeeds and result == written and @at == old @at + size
+    }
+  }
+
   name_offset = dns.name_offset_in_data(record_type) else return @next_bytes(size)
   end = @at + size
   fixed_part = @next_bytes(name_offset)
@@ -84,9 +96,26 @@ fn Reader.record_data(edit self, record_type: u16, size: u16) -> List<u8> fails 
 
 // Reads a name and expands its pointers. Each has to lead further back, so they can't form a loop.
 fn Reader.name(edit self) -> Name fails Malformed {
+  claim every written: Name {
+    if wire.is_name(written) and (old self).is_before(written) {
+      succeeds and result == written and @at == old @at + written.size
+    }
+  }
+
   var name = List<u8>(), earliest = @at
   var after_first_pointer: Int? = none
   loop {
+    invariant @bytes == old @bytes
+    invariant every written: Name {
+      if wire.is_name(written) and (old self).is_before(written) {
+        after_first_pointer is none
+          and @at == old @at + name.size
+          and name.size < written.size
+          and name == written[..name.size]
+          and wire.is_labels(written[name.size..])
+      }
+    }
+
     length = @bytes.get(@at) else fail Malformed {}
     if length >= pointer_tag {
       target = Int(@be16() & pointer_offset_bits)

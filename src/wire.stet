@@ -78,6 +78,26 @@ spec fn class(has_top_bit: Bool) -> [u8] {
 
 spec fn be16(number: Int) -> [u8] { big_endian_bytes(number, 2) }
 
+// A name without pointers that's well formed under R5.
+pub spec fn is_name(name: [u8]) -> Bool { name.size <= 255 and is_labels(name) }
+
+pub spec fn is_labels(name: [u8]) -> Bool {
+  length = name.first() else return false
+  if length == 0 { return name.size == 1 }
+  length <= 63 and name.size > 1 + length and is_labels(name[1 + length..])
+}
+
+pub spec fn is_well_formed(own: Record) -> Bool {
+  is_name(own.name) and is_data(own.record_type, own.data)
+}
+
+// PTR (12) data is exactly one name, and SRV (33) data is six bytes and one name.
+pub spec fn is_data(record_type: u16, data: [u8]) -> Bool {
+  data.size <= 0xffff
+    and (record_type != 12 or is_name(data))
+    and (record_type != 33 or (data.size >= 6 and is_name(data[6..])))
+}
+
 proof fn sizes_add_up<T: Exact>(items: [T], bytes_of: fn(T) -> [u8], size_of: fn(T) -> Int) {
   require every item in items { bytes_of(item).size == size_of(item) }
   claim items.flat_map(bytes_of).size == items.sum(size_of)
