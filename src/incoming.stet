@@ -21,6 +21,18 @@ pub fn parse(bytes: [u8]) -> Packet fails Malformed {
   claim never panics
   claim terminates
 
+  // Whatever a responder writes is read back as it was.
+  claim every written: Query {
+    if written.known_answers.is_empty()
+        and wire.has_probe(bytes, written.questions, written.authority) {
+      succeeds and result == :query(written)
+    }
+  }
+
+  claim every written: List<Record> {
+    if wire.has_response(bytes, written) { succeeds and result == :response(written) }
+  }
+
   var reader = Reader { bytes, at: 0 }
   _ = reader.be16()  // The id has no effect.
   flags = reader.be16()
@@ -42,36 +54,91 @@ pub fn parse(bytes: [u8]) -> Packet fails Malformed {
 type Reader { bytes: [u8], at: Int }
   claim every method { @bytes == old @bytes }
 
-spec fn Reader.is_before(self, part: [u8]) -> Bool { appears_at(@bytes, part, @at) }
-
 fn Reader.questions(edit self, count: u16) -> List<Question> fails Malformed {
-  var questions = List<Question>()
-  for _ in 0..count {
-    name = @name()
-    record_type = @be16()
-    class = @be16()
-    if without_top_bit(class) == dns.class_internet or without_top_bit(class) == class_any {
-      wants_unicast = (class & dns.class_top_bit) != 0
-      questions.push(Question { name, record_type, wants_unicast })
+  claim every written: List<Question> {
+    if written.size == count and wire.has_questions(@bytes, old @at, written) {
+      succeeds and result == written and @at == old @at + written.sum(wire.question_size)
     }
+  }
+
+  claim if count == 0 { succeeds and result.is_empty() and @at == old @at }
+
+  var questions = List<Question>()
+  for done in 0..count {
+    invariant @bytes == old @bytes
+    invariant if done == 0 { questions.is_empty() and @at == old @at }
+    invariant every written: List<Question> {
+      if written.size == count and wire.has_questions(@bytes, old @at, written) {
+        questions == written[..done]
+          and @at == old @at + questions.sum(wire.question_size)
+          and wire.has_questions(@bytes, @at, written[done..])
+      }
+    }
+
+    if @question() is some(question) { questions.push(question) }
   }
 
   questions
 }
 
+// Returns none if the question's class is ignored.
+fn Reader.question(edit self) -> Question? fails Malformed {
+  claim every written: Question {
+    if wire.has_question(@bytes, old @at, written) {
+      succeeds and result == written and @at == old @at + wire.question_size(written)
+    }
+  }
+
+  name = @name()
+  record_type = @be16()
+  class = @be16()
+  if without_top_bit(class) != dns.class_internet and without_top_bit(class) != class_any {
+    return none
+  }
+
+  Question { name, record_type, wants_unicast: (class & dns.class_top_bit) != 0 }
+}
+
 fn Reader.records(edit self, count: u16) -> List<Record> fails Malformed {
+  claim every written: List<Record> {
+    if written.size == count and wire.has_records(@bytes, old @at, written) {
+      succeeds and result == written
+    }
+  }
+
+  claim if count == 0 { succeeds and result.is_empty() and @at == old @at }
+
   var records = List<Record>()
-  for _ in 0..count {
-    name = @name()
-    record_type = @be16()
-    class = without_top_bit(@be16())
-    ttl = @be32()
-    size = @be16()
-    data = @record_data(record_type, size)
-    if class == dns.class_internet { records.push(Record { name, record_type, ttl, data }) }
+  for done in 0..count {
+    invariant @bytes == old @bytes
+    invariant if done == 0 { records.is_empty() and @at == old @at }
+    invariant every written: List<Record> {
+      if written.size == count and wire.has_records(@bytes, old @at, written) {
+        records == written[..done] and wire.has_records(@bytes, @at, written[done..])
+      }
+    }
+
+    if @record() is some(record) { records.push(record) }
   }
 
   records
+}
+
+// Returns none if the record's class is ignored.
+fn Reader.record(edit self) -> Record? fails Malformed {
+  claim every written: Record {
+    if wire.has_record(@bytes, old @at, written) {
+      succeeds and result == written and @at == old @at + wire.record_size(written)
+    }
+  }
+
+  name = @name()
+  record_type = @be16()
+  class = without_top_bit(@be16())
+  ttl = @be32()
+  size = @be16()
+  data = @record_data(record_type, size)
+  if class == dns.class_internet { Record { name, record_type, ttl, data } } else { none }
 }
 
 fn without_top_bit(class: u16) -> u16 { class & ~dns.class_top_bit }
@@ -81,7 +148,7 @@ fn Reader.record_data(edit self, record_type: u16, size: u16) -> List<u8> fails 
   claim every written: List<u8> {
     if wire.is_data(record_type, written)
         and written.size == size
-        and (old self).is_before(written) {
+        and appears_at(@bytes, written, old @at) {
       succeeds and result == written and @at == old @at + size
     }
   }
@@ -97,7 +164,7 @@ fn Reader.record_data(edit self, record_type: u16, size: u16) -> List<u8> fails 
 // Reads a name and expands its pointers. Each has to lead further back, so they can't form a loop.
 fn Reader.name(edit self) -> Name fails Malformed {
   claim every written: Name {
-    if wire.is_name(written) and (old self).is_before(written) {
+    if wire.is_name(written) and appears_at(@bytes, written, old @at) {
       succeeds and result == written and @at == old @at + written.size
     }
   }
@@ -107,7 +174,7 @@ fn Reader.name(edit self) -> Name fails Malformed {
   loop {
     invariant @bytes == old @bytes
     invariant every written: Name {
-      if wire.is_name(written) and (old self).is_before(written) {
+      if wire.is_name(written) and appears_at(@bytes, written, old @at) {
         after_first_pointer is none
           and @at == old @at + name.size
           and name.size < written.size

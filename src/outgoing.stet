@@ -35,7 +35,7 @@ pub fn probe(questions: [Question], authority: [Record]) -> Datagram {
   }
 
   for at, record in authority {
-    invariant packet == start + wire.questions(questions) + wire.authority(authority[..at])
+    invariant packet == start + wire.questions(questions) + wire.section(authority[..at], false)
 
     put_record(edit packet, record, flushes_cache: false)
   }
@@ -50,7 +50,7 @@ pub fn response(answers: [Record]) -> Datagram {
   var packet = header(response_flags, answers: answers.size)
   spec start = packet
   for at, record in answers {
-    invariant packet == start + wire.answers(answers[..at])
+    invariant packet == start + wire.section(answers[..at], true)
 
     put_record(edit packet, record, flushes_cache: record.record_type != dns.type_ptr)
   }

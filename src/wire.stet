@@ -6,7 +6,7 @@ pub spec fn probe(asked: [Question], records: [Record]) -> [u8] {
 
   claim result.size == 12 + asked.sum(question_size) + records.sum(record_size)
 
-  header(0x0000, asked.size, 0, records.size) + questions(asked) + authority(records)
+  header(0x0000, asked.size, 0, records.size) + questions(asked) + section(records, false)
 }
 
 pub spec fn response(records: [Record]) -> [u8] {
@@ -14,7 +14,7 @@ pub spec fn response(records: [Record]) -> [u8] {
 
   claim result.size == 12 + records.sum(record_size)
 
-  header(0x8400, 0, records.size, 0) + answers(records)
+  header(0x8400, 0, records.size, 0) + section(records, true)
 }
 
 pub spec fn questions(asked: [Question]) -> [u8] {
@@ -23,16 +23,13 @@ pub spec fn questions(asked: [Question]) -> [u8] {
   asked.flat_map(question)
 }
 
-pub spec fn answers(records: [Record]) -> [u8] {
-  claim result.size == records.sum(record_size) by { sizes_add_up(records, answer, record_size) }
+// In a response, every record but a PTR carries the cache-flush bit (R1). In a probe, none does.
+pub spec fn section(records: [Record], in_response: Bool) -> [u8] {
+  claim result.size == records.sum(record_size) by {
+    sizes_add_up(records, own => record(own, in_response and own.record_type != 12), record_size)
+  }
 
-  records.flat_map(answer)
-}
-
-pub spec fn authority(records: [Record]) -> [u8] {
-  claim result.size == records.sum(record_size) by { sizes_add_up(records, proposal, record_size) }
-
-  records.flat_map(proposal)
+  records.flat_map(own => record(own, in_response and own.record_type != 12))
 }
 
 pub spec fn header(
@@ -53,11 +50,6 @@ pub spec fn question(asked: Question) -> [u8] {
   asked.name + be16(asked.record_type) + class(asked.wants_unicast)
 }
 
-// In a response, every record but a PTR carries the cache-flush bit (R1). In a probe, none does
-// (R4).
-spec fn answer(own: Record) -> [u8] { record(own, own.record_type != 12) }
-spec fn proposal(own: Record) -> [u8] { record(own, false) }
-
 pub spec fn record(own: Record, flushes_cache: Bool) -> [u8] {
   claim result.size == record_size(own)
 
@@ -69,7 +61,7 @@ pub spec fn record(own: Record, flushes_cache: Bool) -> [u8] {
     + own.data
 }
 
-spec fn question_size(asked: Question) -> Int { asked.name.size + 4 }
+pub spec fn question_size(asked: Question) -> Int { asked.name.size + 4 }
 pub spec fn record_size(own: Record) -> Int { own.name.size + 10 + own.data.size }
 
 spec fn class(has_top_bit: Bool) -> [u8] {
@@ -87,7 +79,7 @@ pub spec fn is_labels(name: [u8]) -> Bool {
   length <= 63 and name.size > 1 + length and is_labels(name[1 + length..])
 }
 
-pub spec fn is_well_formed(own: Record) -> Bool {
+pub spec fn is_record(own: Record) -> Bool {
   is_name(own.name) and is_data(own.record_type, own.data)
 }
 
@@ -96,6 +88,59 @@ pub spec fn is_data(record_type: u16, data: [u8]) -> Bool {
   data.size <= 0xffff
     and (record_type != 12 or is_name(data))
     and (record_type != 33 or (data.size >= 6 and is_name(data[6..])))
+}
+
+// These say what a reader finds in a packet, an entry at a time.
+pub spec fn has_probe(packet: [u8], asked: [Question], records: [Record]) -> Bool {
+  has_header(packet, 0x0000, asked.size, 0, records.size)
+    and has_questions(packet, 12, asked)
+    and has_records(packet, 12 + asked.sum(question_size), records)
+}
+
+pub spec fn has_response(packet: [u8], records: [Record]) -> Bool {
+  has_header(packet, 0x8400, 0, records.size, 0) and has_records(packet, 12, records)
+}
+
+spec fn has_header(
+  packet: [u8],
+  flags: Int,
+  question_count: Int,
+  answer_count: Int,
+  authority_count: Int,
+) -> Bool {
+  packet.size >= 12
+    and number_at(packet, 2) == flags
+    and number_at(packet, 4) == question_count
+    and number_at(packet, 6) == answer_count
+    and number_at(packet, 8) == authority_count
+    and number_at(packet, 10) == 0
+}
+
+spec fn number_at(packet: [u8], at: Int) -> Int {
+  require 0 <= at <= packet.size - 2
+
+  256 * packet[at] + packet[at + 1]
+}
+
+pub spec fn has_questions(packet: [u8], at: Int, asked: [Question]) -> Bool {
+  first = asked.first() else return true
+  has_question(packet, at, first) and has_questions(packet, at + question_size(first), asked[1..])
+}
+
+pub spec fn has_records(packet: [u8], at: Int, records: [Record]) -> Bool {
+  first = records.first() else return true
+  has_record(packet, at, first) and has_records(packet, at + record_size(first), records[1..])
+}
+
+pub spec fn has_question(packet: [u8], at: Int, asked: Question) -> Bool {
+  opaque
+  is_name(asked.name) and appears_at(packet, question(asked), at)
+}
+
+pub spec fn has_record(packet: [u8], at: Int, own: Record) -> Bool {
+  opaque
+  is_record(own)
+    and (appears_at(packet, record(own, true), at) or appears_at(packet, record(own, false), at))
 }
 
 proof fn sizes_add_up<T: Exact>(items: [T], bytes_of: fn(T) -> [u8], size_of: fn(T) -> Int) {
