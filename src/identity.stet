@@ -25,7 +25,7 @@ pub type Identity {
     and @records[1].data[6..] == @host_name
   claim is_row(@records[2], 16, @instance_name, 4500) and @records[2].data.size <= 11
   claim is_row(@records[3], 1, @host_name, 120) and @records[3].data.size == 4
-  claim every record in @records { wire.record_size(record) <= 200 }
+  claim every record in @records { wire.is_record(record) and wire.record_size(record) <= 200 }
 
 spec fn local() -> [u8] { [5] + "local" + [0] }
 spec fn tank_tcp_local() -> [u8] { [5] + "_tank" + [4] + "_tcp" + local() }

@@ -12,6 +12,7 @@ const response_flags: u16 = 0x8400
 // Every packet that the hub is handed is one of these, and only this module can make one (P5).
 pub type Datagram { pub readonly bytes: List<u8> }
   claim @bytes.size <= 1400
+  claim wire.is_well_formed(@bytes)
 
 pub type Transmission = multicast(Datagram) | unicast(Datagram)
 
@@ -24,7 +25,10 @@ pub fn Transmission.field(self) -> Text {
 
 pub fn probe(questions: [Question], authority: [Record]) -> Datagram {
   proved require wire.probe(questions, authority).size <= 1400
+  proved require every question in questions { wire.is_name(question.name) }
+  proved require every record in authority { wire.is_record(record) }
   claim result.bytes == wire.probe(questions, authority)
+  claim wire.has_probe(result.bytes, questions, authority)
 
   var packet = header(query_flags, questions: questions.size, authority: authority.size)
   spec start = packet
@@ -40,12 +44,15 @@ pub fn probe(questions: [Question], authority: [Record]) -> Datagram {
     put_record(edit packet, record, flushes_cache: false)
   }
 
+  proof wire.probe_reads_back(questions, authority)
   Datagram { bytes: packet }
 }
 
 pub fn response(answers: [Record]) -> Datagram {
   proved require fits(answers)
+  proved require every record in answers { wire.is_record(record) }
   claim result.bytes == wire.response(answers)
+  claim wire.has_response(result.bytes, answers)
 
   var packet = header(response_flags, answers: answers.size)
   spec start = packet
@@ -55,11 +62,12 @@ pub fn response(answers: [Record]) -> Datagram {
     put_record(edit packet, record, flushes_cache: record.record_type != dns.type_ptr)
   }
 
+  proof wire.response_reads_back(answers)
   Datagram { bytes: packet }
 }
 
 pub fn responses(answers: [Record]) -> List<Datagram> {
-  proved require every record in answers { fits([record]) }
+  proved require every record in answers { wire.is_record(record) and fits([record]) }
   claim result.map(packet => packet.bytes) == batches(answers).map(batch => wire.response(batch))
 
   parts = batches(answers)
@@ -68,7 +76,7 @@ pub fn responses(answers: [Record]) -> List<Datagram> {
     invariant packets.size == at
       and every i in 0..at { packets[i].bytes == wire.response(parts[i]) }
 
-    prove answers.has(batch[0])
+    prove every record in batch { answers.has(record) }
     prove if batch.size == 1 { batch == [batch[0]] }
     packets.push(response(batch))
   }

@@ -1,4 +1,6 @@
 // The bytes of the packets that are sent, as the specification lays them out. Only claims use this.
+part proofs/wire
+
 import ./dns { Question, Record }
 
 pub spec fn probe(asked: [Question], records: [Record]) -> [u8] {
@@ -80,6 +82,7 @@ pub spec fn is_labels(name: [u8]) -> Bool {
 }
 
 pub spec fn is_record(own: Record) -> Bool {
+  opaque
   is_name(own.name) and is_data(own.record_type, own.data)
 }
 
@@ -88,6 +91,15 @@ pub spec fn is_data(record_type: u16, data: [u8]) -> Bool {
   data.size <= 0xffff
     and (record_type != 12 or is_name(data))
     and (record_type != 33 or (data.size >= 6 and is_name(data[6..])))
+}
+
+// Whether the packet is a probe or a response that has all of its counted entries, each well
+// formed.
+pub spec fn is_well_formed(packet: [u8]) -> Bool {
+  opaque
+  any records: List<Record> {
+    has_response(packet, records) or any asked: List<Question> { has_probe(packet, asked, records) }
+  }
 }
 
 // These say what a reader finds in a packet, an entry at a time.
@@ -141,11 +153,4 @@ pub spec fn has_record(packet: [u8], at: Int, own: Record) -> Bool {
   opaque
   is_record(own)
     and (appears_at(packet, record(own, true), at) or appears_at(packet, record(own, false), at))
-}
-
-proof fn sizes_add_up<T: Exact>(items: [T], bytes_of: fn(T) -> [u8], size_of: fn(T) -> Int) {
-  require every item in items { bytes_of(item).size == size_of(item) }
-  claim items.flat_map(bytes_of).size == items.sum(size_of)
-
-  if not items.is_empty() { sizes_add_up(items[..items.size - 1], bytes_of, size_of) }
 }
