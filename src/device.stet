@@ -3,11 +3,13 @@
 // Times are kept relative to now, so there's no clock to overflow.
 import ./dns { Record }
 import ./equipment { Equipment }
+import ./history { History }
 import ./identity { Identity }
 import ./incoming { Query }
 import ./outgoing { Datagram }
 import ./rename
 import ./suppression
+import ./wire
 
 const probe_gap_ms = 250
 const announcement_gap_ms = 1000
@@ -37,6 +39,8 @@ pub type Device {
   // How long ago each record was last multicast, counted only as far as the longest gap. A device
   // announces every record as it goes live, so no history from before that is ever read.
   multicast_ages_ms: [Int; 4] = [repeat_gap_ms; 4],
+
+  pub readonly history: ProofOnly<History> = proof_only(History {}),
 }
   claim @identity.describes(@equipment)
   claim @label_number >= 1
@@ -48,11 +52,51 @@ pub type Device {
     }
   claim every method except [resolve_conflict] { @label_number == old @label_number }
 
+  // A device is live only after three probes under its present label.
+  claim if @is_live() { @has_probed() }
+  claim if @pending is some(pending) and not @is_live() {
+    @history.probes.size == Int(pending.step)
+      and @history.has_only_probed(@identity.probe_bytes(), @history.now + pending.wait_ms)
+  }
+
+  // The history gains only the probes that a step returns, and only the time that a TICK passes.
+  claim every method except [run_due_step] { @history.probes.is_prefix_of(old @history.probes) }
+  claim every method except [pass_time] { @history.now == old @history.now }
+
+// Tests compare everything but the history, which only proofs have. The pattern has to name each
+// field, so a new one can't be left out.
+pub Device is Equal {
+  fn equals(self, other: Device) -> Bool {
+    Device {
+      equipment,
+      identity,
+      pending,
+      label_number,
+      conflict_count,
+      multicast_ages_ms,
+      history: _,
+    } = other
+
+    @equipment == equipment
+      and @identity == identity
+      and @pending == pending
+      and @label_number == label_number
+      and @conflict_count == conflict_count
+      and @multicast_ages_ms == multicast_ages_ms
+  }
+}
+
+pub spec fn Device.has_probed(self) -> Bool {
+  @history.probes.size == 3 and @history.has_only_probed(@identity.probe_bytes(), @history.now)
+}
+
 pub data Answers { multicast: List<Record> = [], unicast: List<Record> = [] }
 
 pub data Status { label: Text, is_live: Bool, wait_ms: Int? }
 
 pub fn Device.new(equipment: Equipment) -> Device {
+  claim result.history == History {} and result.is_restarted(0)
+
   Device { equipment, identity: Frozen.of(Identity.new(equipment, equipment.id)) }
 }
 
@@ -61,11 +105,20 @@ pub fn Device.is_live(self) -> Bool {
   pending.step is :second_announcement
 }
 
+// Whether the device has all three probes ahead of it, the first in `wait_ms`.
+pub spec fn Device.is_restarted(self, wait_ms: Int) -> Bool {
+  not @is_live() and @history.probes.is_empty() and @pending?.wait_ms == wait_ms
+}
+
 pub fn Device.status(self) -> Status {
   Status { label: @identity.label, is_live: @is_live(), wait_ms: @pending?.wait_ms }
 }
 
 pub fn Device.pass_time(edit self, elapsed: Elapsed) {
+  claim @history == (old @history).after_time(elapsed)
+
+  @history = proof_only(@history.after_time(elapsed))
+
   // The next gap counts from when a step runs, so it doesn't matter how overdue the step is.
   if edit @pending is some(pending) { pending.wait_ms = max(pending.wait_ms - elapsed, 0) }
   for edit age in @multicast_ages_ms { age = min(age + elapsed, repeat_gap_ms) }
@@ -73,13 +126,29 @@ pub fn Device.pass_time(edit self, elapsed: Elapsed) {
 
 // Runs the next step if it's due, and returns the packet to multicast (R2).
 pub fn Device.run_due_step(edit self) -> Datagram? {
+  claim (result is not none) == (old @pending is some(pending) and pending.wait_ms <= 0)
+  claim match result {
+    none => identical(self, old self)
+    some(packet) if old @history.probes.size < 3 => packet.bytes == @identity.probe_bytes()
+      and @history == (old @history).after_probe(packet.bytes)
+      and @pending?.wait_ms == 250
+    some(packet) => packet.bytes == wire.response(@identity.records)
+      and @is_live()
+      and @history.probes == old @history.probes
+      and @pending?.wait_ms == if (old self).is_live() { none } else { 1000 }
+  }
+
   pending = try @pending
   if pending.wait_ms > 0 { return none }
   step = pending.step
   @pending = pending_after(step)
   if step is :first_announcement { @conflict_count = 0 }
   match step {
-    :first_probe | :second_probe | :third_probe => @identity.probe()
+    :first_probe | :second_probe | :third_probe => {
+      packet = @identity.probe()
+      @history = proof_only(@history.after_probe(packet.bytes))
+      packet
+    }
     :first_announcement | :second_announcement => {
       @multicast_ages_ms = [0; 4]
       @identity.announcement()
@@ -97,7 +166,7 @@ table pending_after(step: Step) -> Pending? {
 
 // Adds the records that this device sends in reply to a query (R8 to R10).
 pub fn Device.answer(edit self, query: Query, edit answers: Answers) {
-  claim if not (old self).is_live() { answers == old answers }
+  claim if not (old self).has_probed() or not (old self).is_live() { answers == old answers }
 
   if not @is_live() { return }
   gap_ms = if query.authority.is_empty() { repeat_gap_ms } else { defense_gap_ms }
@@ -125,6 +194,8 @@ pub fn Device.has_conflict(self, records: [Record]) -> Bool {
 // Starts probing again, under a new label unless the device was live (R14).
 pub fn Device.resolve_conflict(edit self, labels_in_use: [Text]) {
   claim @equipment == old @equipment
+  claim @conflict_count == old @conflict_count + 1
+  claim @is_restarted(if @conflict_count >= 15 { 5000 } else { 0 })
   claim if (old self).is_live() {
     @identity.label == old @identity.label
   } else {
@@ -135,13 +206,16 @@ pub fn Device.resolve_conflict(edit self, labels_in_use: [Text]) {
       }
   }
 
-  if not @is_live() {
+  is_renamed = not @is_live()
+  @conflict_count += 1
+  @restart(if @conflict_count >= many_conflicts { many_conflicts_wait_ms } else { 0 })
+  if is_renamed {
     @label_number = rename.next_number(@equipment.id, @label_number, labels_in_use)
     @identity = Frozen.of(Identity.new(@equipment, rename.numbered(@equipment.id, @label_number)))
   }
-
-  @conflict_count += 1
-  @restart(if @conflict_count >= many_conflicts { many_conflicts_wait_ms } else { 0 })
 }
 
-fn Device.restart(edit self, wait_ms: Int) { @pending = Pending { step: :first_probe, wait_ms } }
+fn Device.restart(edit self, wait_ms: Int) {
+  @pending = Pending { step: :first_probe, wait_ms }
+  @history = proof_only(@history.after_restart())
+}

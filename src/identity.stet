@@ -72,7 +72,27 @@ pub fn Identity.position_of(self, record: Record) -> Size {
 // The records at the device's own two names. The PTR's name is shared by every device.
 fn Identity.unique_records(self) -> [Record] { @records[1..] }
 
+// The questions of a probe (R4).
+pub spec fn Identity.questions(self) -> [Question] {
+  [
+    Question { name: @instance_name, record_type: 255, wants_unicast: true },
+    Question { name: @host_name, record_type: 255, wants_unicast: true },
+  ]
+}
+
+pub spec fn Identity.probe_bytes(self) -> [u8] {
+  opaque
+  wire.probe(@questions(), @records[1..])
+}
+
+pub spec fn Identity.goodbye_bytes(self) -> [u8] {
+  opaque
+  wire.response(@records.map(record => Record { ..record, ttl: 0 }))
+}
+
 pub fn Identity.probe(self) -> Datagram {
+  claim result.bytes == @probe_bytes()
+
   questions = [
     Question { name: @instance_name, record_type: dns.type_any, wants_unicast: true },
     Question { name: @host_name, record_type: dns.type_any, wants_unicast: true },
@@ -80,9 +100,15 @@ pub fn Identity.probe(self) -> Datagram {
   outgoing.probe(questions, @unique_records())
 }
 
-pub fn Identity.announcement(self) -> Datagram { outgoing.response(@records) }
+pub fn Identity.announcement(self) -> Datagram {
+  claim result.bytes == wire.response(@records)
+
+  outgoing.response(@records)
+}
 
 pub fn Identity.goodbye(self) -> Datagram {
+  claim result.bytes == @goodbye_bytes()
+
   outgoing.response(@records.map(record => Record { ..record, ttl: 0 }))
 }
 

@@ -28,6 +28,20 @@ pub fn Responder.add(edit self, equipment: Equipment) -> List<Transmission> fail
 }
 
 pub fn Responder.remove(edit self, id: Id) -> List<Transmission> fails Refusal {
+  claim succeeds == any device in old @devices { device.equipment.id == id }
+  claim every at, device in old @devices {
+    if device.equipment.id == id {
+      succeeds
+        and identical(@devices, (old @devices).without(at))
+        and (result.is_empty() or device.has_probed())
+        and if device.is_live() {
+          result is [:multicast(packet)] and packet.bytes == device.identity.goodbye_bytes()
+        } else {
+          result.is_empty()
+        }
+    }
+  }
+
   device = @devices.remove(@position_of(id))
   if device.is_live() { [:multicast(device.identity.goodbye())] } else { [] }
 }
