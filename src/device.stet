@@ -59,7 +59,18 @@ pub type Device {
       and @history.has_only_probed(@identity.probe_bytes(), @history.now + pending.wait_ms)
   }
 
-  // The history gains only the probes that a step returns, and only the time that a TICK passes.
+  // The ages agree with what was really multicast.
+  claim every sent in @history.multicasts { sent.at <= @history.now }
+  claim if @is_live() {
+    every i in 0..4 {
+      @history.gives_age(@identity.records[i], @multicast_ages_ms[i])
+    }
+  }
+
+  // The history gains only what a step or an answer sends, and only the time that a TICK passes.
+  claim every method except [run_due_step, answer] {
+    @history.multicasts == old @history.multicasts
+  }
   claim every method except [run_due_step] { @history.probes.is_prefix_of(old @history.probes) }
   claim every method except [pass_time] { @history.now == old @history.now }
 
@@ -134,7 +145,7 @@ pub fn Device.run_due_step(edit self) -> Datagram? {
       and @pending?.wait_ms == 250
     some(packet) => packet.bytes == wire.response(@identity.records)
       and @is_live()
-      and @history.probes == old @history.probes
+      and @history == (old @history).after_multicast(@identity.records)
       and @pending?.wait_ms == if (old self).is_live() { none } else { 1000 }
   }
 
@@ -151,6 +162,7 @@ pub fn Device.run_due_step(edit self) -> Datagram? {
     }
     :first_announcement | :second_announcement => {
       @multicast_ages_ms = [0; 4]
+      @history = proof_only(@history.after_multicast(@identity.records))
       @identity.announcement()
     }
   }
@@ -167,12 +179,34 @@ table pending_after(step: Step) -> Pending? {
 // Adds the records that this device sends in reply to a query (R8 to R10).
 pub fn Device.answer(edit self, query: Query, edit answers: Answers) {
   claim if not (old self).has_probed() or not (old self).is_live() { answers == old answers }
+  claim answers.unicast == old answers.unicast + (old self).unicast_answers(query)
+  claim answers.multicast == old answers.multicast + (old self).multicast_answers(query)
+  claim @history == (old @history).after_multicast((old self).multicast_answers(query))
 
   if not @is_live() { return }
   gap_ms = if query.authority.is_empty() { repeat_gap_ms } else { defense_gap_ms }
   selected = @identity.records.filter(record => query.questions.any(asked => asked.selects(record)))
-  for record in suppression.unsuppressed(selected, query.known_answers) {
-    edit age = @multicast_ages_ms[@identity.position_of(record)]
+  remaining = suppression.unsuppressed(selected, query.known_answers)
+  prove every record in @identity.records { remaining.has(record) == @owes(record, query) }
+  for at, record in @identity.records {
+    spec done = @identity.records[..at]
+
+    invariant answers.unicast
+      == old answers.unicast + done.filter(own => (old self).unicasts(own, query))
+    invariant answers.multicast
+      == old answers.multicast + done.filter(own => (old self).multicasts(own, query))
+    invariant identical(self, Device { ..old self, multicast_ages_ms: @multicast_ages_ms })
+    invariant every i in 0..4 {
+      @multicast_ages_ms[i]
+        == if i < at and (old self).multicasts(@identity.records[i], query) {
+          0
+        } else {
+          (old @multicast_ages_ms)[i]
+        }
+    }
+
+    if not remaining.has(record) { continue }
+    edit age = @multicast_ages_ms[at]
     if query.questions.all(asked => asked.wants_unicast or not asked.selects(record)) {
       answers.unicast.push(record)
     } else if age >= gap_ms {
@@ -180,6 +214,38 @@ pub fn Device.answer(edit self, query: Query, edit answers: Answers) {
       answers.multicast.push(record)
     }
   }
+
+  @history = proof_only(@history.after_multicast((old self).multicast_answers(query)))
+}
+
+pub spec fn Device.unicast_answers(self, query: Query) -> [Record] {
+  @identity.records.filter(record => @unicasts(record, query))
+}
+
+pub spec fn Device.multicast_answers(self, query: Query) -> [Record] {
+  @identity.records.filter(record => @multicasts(record, query))
+}
+
+spec fn Device.unicasts(self, record: Record, query: Query) -> Bool {
+  @owes(record, query) and asks_unicast(query, record)
+}
+
+spec fn Device.multicasts(self, record: Record, query: Query) -> Bool {
+  gap_ms = if query.authority.is_empty() { 1000 } else { 250 }
+  @owes(record, query)
+    and not asks_unicast(query, record)
+    and not @history.has_multicast_within(record, gap_ms)
+}
+
+// Whether a query selects this record of the device's (R8), and doesn't already know it (R9).
+spec fn Device.owes(self, record: Record, query: Query) -> Bool {
+  @is_live()
+    and (any asked in query.questions { dns.is_asked_for(record, asked) })
+    and not suppression.is_known(record, query.known_answers)
+}
+
+spec fn asks_unicast(query: Query, record: Record) -> Bool {
+  every asked in query.questions { asked.wants_unicast or not dns.is_asked_for(record, asked) }
 }
 
 // Backs off if a rival is probing for one of this device's names with later records (R12).

@@ -39,6 +39,8 @@ pub fn Record.matches(self, other: Record) -> Bool {
 }
 
 pub fn Question.selects(self, record: Record) -> Bool {
+  claim result == is_asked_for(record, self)
+
   (@record_type == record.record_type or @record_type == type_any)
     and names_match(@name, record.name)
 }
@@ -61,6 +63,10 @@ pub fn with_length(text: Str) -> List<u8> { concat([[u8(text.size)], text]) }
 
 pub spec fn is_same_name(a: [u8], b: [u8]) -> Bool {
   a.size == b.size and every i in 0..a.size { is_same_letter(a[i], b[i]) }
+}
+
+pub spec fn is_asked_for(record: Record, asked: Question) -> Bool {
+  is_same_name(asked.name, record.name) and [record.record_type, 255].has(asked.record_type)
 }
 
 // PTR (12) data is a name, and SRV (33) data is six bytes and a name.

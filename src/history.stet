@@ -1,11 +1,14 @@
 // What a device has sent, and when. Only claims read this, so it's never worked out.
+import ./dns { Record }
 
 pub spec data Probe { at: Int, packet: List<u8> }
+pub spec data Multicast { at: Int, record: Record }
 
 // Times are in milliseconds since the device was added.
 pub spec data History {
   now: Int = 0,
-  probes: List<Probe> = [],  // since it was added or last restarted
+  probes: List<Probe> = [],          // since it was added or last restarted
+  multicasts: List<Multicast> = [],  // in announcements and answers
 }
 
 pub spec fn History.after_time(self, elapsed: Int) -> History {
@@ -14,6 +17,13 @@ pub spec fn History.after_time(self, elapsed: Int) -> History {
 
 pub spec fn History.after_probe(self, packet: [u8]) -> History {
   History { ..self, probes: @probes + [Probe { at: @now, packet }] }
+}
+
+pub spec fn History.after_multicast(self, records: [Record]) -> History {
+  History {
+    ..self,
+    multicasts: @multicasts + records.map(record => Multicast { at: @now, record }),
+  }
 }
 
 pub spec fn History.after_restart(self) -> History { History { ..self, probes: [] } }
@@ -25,4 +35,15 @@ pub spec fn History.has_only_probed(self, packet: [u8], until: Int) -> Bool {
     probe.packet == packet
       and probe.at + 250 <= if i + 1 < @probes.size { @probes[i + 1].at } else { until }
   }
+}
+
+pub spec fn History.has_multicast_within(self, record: Record, gap_ms: Int) -> Bool {
+  any sent in @multicasts { sent.record == record and @now - sent.at < gap_ms }
+}
+
+// Whether the record was last multicast `age_ms` ago, where 1000 stands for any longer time too.
+pub spec fn History.gives_age(self, record: Record, age_ms: Int) -> Bool {
+  0 <= age_ms <= 1000
+    and not @has_multicast_within(record, age_ms)
+    and (age_ms == 1000 or @has_multicast_within(record, age_ms + 1))
 }

@@ -65,10 +65,6 @@ pub spec fn Identity.describes(self, equipment: Equipment) -> Bool {
     and @records[3].data == equipment.address[..]
 }
 
-pub fn Identity.position_of(self, record: Record) -> Size {
-  @records.find(record) else panic("the record isn't this device's")
-}
-
 // The records at the device's own two names. The PTR's name is shared by every device.
 fn Identity.unique_records(self) -> [Record] { @records[1..] }
 

@@ -21,7 +21,7 @@ fn suppresses(known: Record, record: Record) -> Bool {
   Int(known.ttl) * 2 >= record.ttl and known.matches(record)
 }
 
-spec fn is_known(record: Record, known_answers: [Record]) -> Bool {
+pub spec fn is_known(record: Record, known_answers: [Record]) -> Bool {
   any known in known_answers {
     dns.is_same_record(known, record) and 2 * known.ttl >= record.ttl
   }
