@@ -250,7 +250,14 @@ spec fn asks_unicast(query: Query, record: Record) -> Bool {
 
 // Backs off if a rival is probing for one of this device's names with later records (R12).
 pub fn Device.hear_rival(edit self, authority: [Record]) {
+  claim @is_after_rival(old self, authority)
+
   if not @is_live() and @identity.contest(authority) is :lose { @restart(lost_tie_break_wait_ms) }
+}
+
+pub spec fn Device.is_after_rival(self, was: Device, authority: [Record]) -> Bool {
+  if was.is_live() or not was.identity.loses_to(authority) { return identical(self, was) }
+  @is_restarted(1000) and @identity == was.identity and @conflict_count == was.conflict_count
 }
 
 pub fn Device.has_conflict(self, records: [Record]) -> Bool {

@@ -1,6 +1,9 @@
 // The names and records that a device has under one label (R1), and the packets that carry them.
+part proofs/identity
+
 import ./dns { Name, Question, Record }
 import ./equipment { Equipment }
+import ./incoming
 import ./outgoing { Datagram }
 import ./tie_break { Entry, Outcome }
 import ./wire
@@ -88,6 +91,7 @@ pub spec fn Identity.goodbye_bytes(self) -> [u8] {
 
 pub fn Identity.probe(self) -> Datagram {
   claim result.bytes == @probe_bytes()
+  claim wire.has_probe(result.bytes, @questions(), @records[1..])
 
   questions = [
     Question { name: @instance_name, record_type: dns.type_any, wants_unicast: true },
@@ -110,19 +114,70 @@ pub fn Identity.goodbye(self) -> Datagram {
 
 // Compares our records with a rival's, at the first name of ours where they differ (R12).
 pub fn Identity.contest(self, rival_records: [Record]) -> Outcome {
+  claim (result is :lose) == @loses_to(rival_records)
+
   at_host = @contest_name(@host_name, rival_records)
   if at_host is :tie { @contest_name(@instance_name, rival_records) } else { at_host }
 }
 
 fn Identity.contest_name(self, name: [u8], rival_records: [Record]) -> Outcome {
+  claim (result is :tie) == not @is_contested_at(name, rival_records)
+  claim (result is :lose) == @loses_at(name, rival_records)
+
   theirs = entries_at(name, rival_records)
   if theirs.is_empty() { :tie } else { tie_break.decide(entries_at(name, @records), theirs) }
 }
 
 fn entries_at(name: [u8], records: [Record]) -> List<Entry> {
+  claim result == claims_on(name, records)
+
   records
     .filter(record => dns.names_match(record.name, name))
     .map(record => (record.record_type, record.data))
+}
+
+pub spec fn Identity.loses_to(self, rival_records: [Record]) -> Bool {
+  opaque
+  if @is_contested_at(@host_name, rival_records) {
+    @loses_at(@host_name, rival_records)
+  } else {
+    @loses_at(@instance_name, rival_records)
+  }
+}
+
+spec fn Identity.is_contested_at(self, name: [u8], rival_records: [Record]) -> Bool {
+  theirs = claims_on(name, rival_records)
+  not theirs.is_empty() and claims_on(name, @records).sorted() != theirs.sorted()
+}
+
+spec fn Identity.loses_at(self, name: [u8], rival_records: [Record]) -> Bool {
+  tie_break.is_earlier_list(
+    claims_on(name, @records).sorted(),
+    claims_on(name, rival_records).sorted(),
+  )
+}
+
+spec fn claims_on(name: [u8], records: [Record]) -> [Entry] {
+  records
+    .filter(record => dns.is_same_name(record.name, name))
+    .map(record => (record.record_type, record.data))
+}
+
+// When two hosts with one label read each other's probes, exactly one loses. If their records are
+// the same, as when a host hears its own probe, neither does.
+pub proof fn exactly_one_loses(a: Identity, b: Identity) {
+  require a.label == b.label
+  claim incoming.parse(a.probe().bytes) is :query(from_a)
+    and incoming.parse(b.probe().bytes) is :query(from_b)
+    and if a.records == b.records {
+      not a.loses_to(from_b.authority) and not b.loses_to(from_a.authority)
+    } else {
+      a.loses_to(from_b.authority) != b.loses_to(from_a.authority)
+    }
+
+  probe_reads_back(a)
+  probe_reads_back(b)
+  one_set_is_earlier(a, b)
 }
 
 // Whether a record in a response shows that another host uses one of these names (R13).

@@ -13,7 +13,7 @@ pub fn decide(ours: [Entry], theirs: [Entry]) -> Outcome {
 }
 
 fn in_order(entries: [Entry]) -> List<Entry> {
-  claim is_permutation(result, entries)
+  claim result == entries.sorted() and is_permutation(result, entries)
   claim result.sorted((a, b) => is_earlier_entry(a, b))
 
   prove every a in entries {
@@ -47,8 +47,26 @@ pub proof fn exactly_one_backs_off(a: [Entry], b: [Entry]) {
   claim if decide(a, b) is :tie { is_permutation(a, b) }
 }
 
+// The two lists are known to agree before `at`.
+pub proof fn one_is_earlier(a: [Entry], b: [Entry], at: Int) {
+  require 0 <= at <= a.size, at <= b.size, a[..at] == b[..at]
+  claim if a == b {
+    not is_earlier_list(a, b)
+  } else {
+    is_earlier_list(a, b) != is_earlier_list(b, a)
+  }
+
+  decreases a.size - at
+
+  if at < a.size and at < b.size {
+    entry_order(a[at], b[at])
+    entry_order(b[at], a[at])
+    if a[at] == b[at] { one_is_earlier(a, b, at + 1) }
+  }
+}
+
 // The first difference decides, and a list that runs out before one is the earlier.
-spec fn is_earlier_list(a: [Entry], b: [Entry]) -> Bool {
+pub spec fn is_earlier_list(a: [Entry], b: [Entry]) -> Bool {
   any at in 0..b.size {
     at <= a.size and a[..at] == b[..at] and (at == a.size or is_earlier_entry(a[at], b[at]))
   }
