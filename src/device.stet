@@ -261,6 +261,8 @@ pub spec fn Device.is_after_rival(self, was: Device, authority: [Record]) -> Boo
 }
 
 pub fn Device.has_conflict(self, records: [Record]) -> Bool {
+  claim result == any record in records { @identity.is_conflict(record, @is_live()) }
+
   records.any(record => @identity.conflicts_with(record, @is_live()))
 }
 

@@ -182,6 +182,11 @@ pub proof fn exactly_one_loses(a: Identity, b: Identity) {
 
 // Whether a record in a response shows that another host uses one of these names (R13).
 pub fn Identity.conflicts_with(self, record: Record, is_live: Bool) -> Bool {
+  claim result == @is_conflict(record, is_live)
+
+  // A device that hears its own announcement doesn't give up its name.
+  claim if @records.has(record) { not result }
+
   ours = @unique_records()
   record.ttl > 0
     and ours.any(
@@ -189,4 +194,16 @@ pub fn Identity.conflicts_with(self, record: Record, is_live: Bool) -> Bool {
         and dns.names_match(own.name, record.name)
     )
     and not ours.any(own => own.matches(record))
+}
+
+pub spec fn Identity.is_conflict(self, record: Record, is_live: Bool) -> Bool {
+  opaque
+  at_instance = dns.is_same_name(@instance_name, record.name)
+  at_host = dns.is_same_name(@host_name, record.name)
+  has_our_type =
+    (at_instance and record.record_type is 33 | 16) or (at_host and record.record_type == 1)
+  record.ttl > 0
+    and (at_instance or at_host)
+    and (has_our_type or not is_live)
+    and every own in @records { not dns.is_same_record(own, record) }
 }
