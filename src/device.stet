@@ -106,6 +106,7 @@ pub data Answers { multicast: List<Record> = [], unicast: List<Record> = [] }
 pub data Status { label: Text, is_live: Bool, wait_ms: Int? }
 
 pub fn Device.new(equipment: Equipment) -> Device {
+  claim result.equipment == equipment and result.identity.label == equipment.id
   claim result.history == History {} and result.is_restarted(0)
 
   Device { equipment, identity: Frozen.of(Identity.new(equipment, equipment.id)) }
@@ -126,7 +127,7 @@ pub fn Device.status(self) -> Status {
 }
 
 pub fn Device.pass_time(edit self, elapsed: Elapsed) {
-  claim @history == (old @history).after_time(elapsed)
+  claim @is_after_wait(old self, elapsed)
 
   @history = proof_only(@history.after_time(elapsed))
 
@@ -137,17 +138,8 @@ pub fn Device.pass_time(edit self, elapsed: Elapsed) {
 
 // Runs the next step if it's due, and returns the packet to multicast (R2).
 pub fn Device.run_due_step(edit self) -> Datagram? {
-  claim (result is not none) == (old @pending is some(pending) and pending.wait_ms <= 0)
-  claim match result {
-    none => identical(self, old self)
-    some(packet) if old @history.probes.size < 3 => packet.bytes == @identity.probe_bytes()
-      and @history == (old @history).after_probe(packet.bytes)
-      and @pending?.wait_ms == 250
-    some(packet) => packet.bytes == wire.response(@identity.records)
-      and @is_live()
-      and @history == (old @history).after_multicast(@identity.records)
-      and @pending?.wait_ms == if (old self).is_live() { none } else { 1000 }
-  }
+  claim (old self).packets_due(0) == if result is some(packet) { [packet.bytes] } else { [] }
+  claim if (old self).is_due(0) { @is_after_step(old self, 0) } else { identical(self, old self) }
 
   pending = try @pending
   if pending.wait_ms > 0 { return none }
@@ -166,6 +158,52 @@ pub fn Device.run_due_step(edit self) -> Datagram? {
       @identity.announcement()
     }
   }
+}
+
+pub spec fn Device.is_due(self, elapsed: Int) -> Bool {
+  @pending is some(pending) and pending.wait_ms <= elapsed
+}
+
+// The packet of the step that's due after `elapsed`, if one is.
+pub spec fn Device.packets_due(self, elapsed: Int) -> [List<u8>] {
+  if not @is_due(elapsed) { return [] }
+  if @history.probes.size < 3 {
+    [@identity.probe_bytes()]
+  } else {
+    [wire.response(@identity.records)]
+  }
+}
+
+// Whether the device is what `was` becomes if `elapsed` passes and it then runs one step.
+pub spec fn Device.is_after_step(self, was: Device, elapsed: Int) -> Bool {
+  so_far = was.history.after_time(elapsed)
+  @is_same_device(was)
+    and if so_far.probes.size < 3 {
+      not @is_live()
+        and @history == so_far.after_probe(was.identity.probe_bytes())
+        and @pending?.wait_ms == 250
+    } else {
+      @is_live()
+        and @history == so_far.after_multicast(was.identity.records)
+        and @pending?.wait_ms == if was.is_live() { none } else { 1000 }
+    }
+}
+
+// Whether the device is what `was` becomes if `elapsed` passes and it runs no step.
+pub spec fn Device.is_after_wait(self, was: Device, elapsed: Int) -> Bool {
+  @is_same_device(was)
+    and @history == was.history.after_time(elapsed)
+    and @conflict_count == was.conflict_count
+    and match was.pending {
+      none => @pending is none
+      some(earlier) => @pending is some(pending)
+        and pending.step == earlier.step
+        and pending.wait_ms == max(earlier.wait_ms - elapsed, 0)
+    }
+}
+
+pub spec fn Device.is_same_device(self, was: Device) -> Bool {
+  @equipment == was.equipment and @identity == was.identity
 }
 
 table pending_after(step: Step) -> Pending? {

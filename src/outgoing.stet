@@ -16,6 +16,11 @@ pub type Datagram { pub readonly bytes: List<u8> }
 
 pub type Transmission = multicast(Datagram) | unicast(Datagram)
 
+pub spec fn are_multicasts(sent: [Transmission], packets: [List<u8>]) -> Bool {
+  sent.size == packets.size
+    and every i, each in sent { each is :multicast(packet) and packet.bytes == packets[i] }
+}
+
 pub fn Transmission.field(self) -> Text {
   match self {
     :multicast(packet) => "M:{codec.hex(packet.bytes)}"

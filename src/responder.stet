@@ -14,9 +14,29 @@ pub type Responder { devices: List<Device> }
   claim @devices.all_distinct(device => device.equipment.id)
   claim @devices.all_distinct(device => device.identity.label)
 
+  // No command leaves a step due (R3), so none can set off a step that an earlier one owed.
+  claim every device in @devices { not device.is_due(0) }
+
 pub fn Responder.new() -> Responder { Responder { devices: [] } }
 
 pub fn Responder.add(edit self, equipment: Equipment) -> List<Transmission> fails Refusal {
+  claim (fails :duplicate) == any device in old @devices {
+    device.equipment.id == equipment.id or device.identity.label == equipment.id
+  }
+
+  claim succeeds == (old @devices.size < 64 and not (fails :duplicate))
+  claim if fails { identical(self, old self) }
+
+  // The new device sends its first probe, and no other is touched.
+  claim if succeeds {
+    @devices.last() is some(added)
+      and identical(@devices, old @devices + [added])
+      and added.equipment == equipment
+      and added.identity.label == equipment.id
+      and added.history.probes.size == 1
+      and outgoing.are_multicasts(result, [added.identity.probe_bytes()])
+  }
+
   id = equipment.id
   if @devices.any(device => device.equipment.id == id or device.identity.label == id) {
     fail Refusal.duplicate
@@ -24,11 +44,12 @@ pub fn Responder.add(edit self, equipment: Equipment) -> List<Transmission> fail
 
   if @devices.size >= max_devices { fail Refusal.full }
   @devices.push(Device.new(equipment))
-  @run_due_steps()
+  run_due_steps(edit @devices)
 }
 
 pub fn Responder.remove(edit self, id: Id) -> List<Transmission> fails Refusal {
   claim succeeds == any device in old @devices { device.equipment.id == id }
+  claim if fails { identical(self, old self) }
   claim every at, device in old @devices {
     if device.equipment.id == id {
       succeeds
@@ -53,23 +74,42 @@ pub fn Responder.receive(edit self, packet: Packet) -> List<Transmission> {
       sent = @answer(query)
       for edit device in @devices { device.hear_rival(query.authority) }
     }
-    :response(records) => @resolve_conflicts(records)
+    :response(records) => resolve_conflicts(edit @devices, records)
     :ignored => {}
   }
 
-  sent + @run_due_steps()
+  sent + run_due_steps(edit @devices)
 }
 
 pub fn Responder.tick(edit self, elapsed: Elapsed) -> List<Transmission> {
+  claim outgoing.are_multicasts(
+    result,
+    (old @devices).flat_map(device => device.packets_due(elapsed)),
+  )
+  claim @devices.size == old @devices.size
+  claim every i, was in old @devices {
+    if was.is_due(elapsed) {
+      @devices[i].is_after_step(was, elapsed)
+    } else {
+      @devices[i].is_after_wait(was, elapsed)
+    }
+  }
+
   for edit device in @devices { device.pass_time(elapsed) }
-  @run_due_steps()
+  proof flat_map_same(
+    old @devices,
+    device => device.packets_due(elapsed),
+    @devices,
+    device => device.packets_due(0),
+  )
+  run_due_steps(edit @devices)
 }
 
 pub fn Responder.status(self, id: Id) -> Status fails Refusal {
   @devices[@position_of(id)].status()
 }
 
-pub fn Responder.labels(self) -> List<Text> { @devices.map(device => device.identity.label) }
+pub fn Responder.labels(self) -> List<Text> { labels_of(@devices) }
 
 fn Responder.position_of(self, id: Id) -> Size fails Refusal {
   @devices.find_where(device => device.equipment.id == id) else fail Refusal.not_found
@@ -84,28 +124,43 @@ fn Responder.answer(edit self, query: Query) -> List<Transmission> {
 }
 
 // A label that one device gives up here is free for the devices after it.
-fn Responder.resolve_conflicts(edit self, records: [Record]) {
-  for at in 0..@devices.size {
-    invariant @devices.size == old @devices.size
-    invariant @devices.all_distinct(device => device.equipment.id)
-    invariant @devices.all_distinct(device => device.identity.label)
+fn resolve_conflicts(edit devices: List<Device>, records: [Record]) {
+  proved require devices.all_distinct(device => device.identity.label)
+  claim devices.all_distinct(device => device.identity.label)
+  claim devices.size == old devices.size
+  claim every i, was in old devices { devices[i].equipment == was.equipment }
 
-    if @devices[at].has_conflict(records) {
-      labels_in_use = @labels()
-      spec was = @devices
-      prove every i in 0..was.size { labels_in_use[i] == was[i].identity.label }
-      @devices[at].resolve_conflict(labels_in_use)
-      prove every i in 0..was.size {
-        i == at or @devices[at].identity.label != was[i].identity.label
+  for at in 0..devices.size {
+    invariant devices.size == old devices.size
+    invariant devices.all_distinct(device => device.identity.label)
+    invariant every i, was in old devices { devices[i].equipment == was.equipment }
+
+    if devices[at].has_conflict(records) {
+      labels_in_use = labels_of(devices)
+      spec earlier = devices
+      prove every i in 0..earlier.size { labels_in_use[i] == earlier[i].identity.label }
+      devices[at].resolve_conflict(labels_in_use)
+      prove every i in 0..earlier.size {
+        i == at or devices[at].identity.label != earlier[i].identity.label
       }
     }
   }
 }
 
+fn labels_of(devices: [Device]) -> List<Text> { devices.map(device => device.identity.label) }
+
 // Runs at most one step of each device (R3).
-fn Responder.run_due_steps(edit self) -> List<Transmission> {
+fn run_due_steps(edit devices: List<Device>) -> List<Transmission> {
+  claim outgoing.are_multicasts(result, (old devices).flat_map(device => device.packets_due(0)))
+  claim devices.size == old devices.size
+  claim every i, was in old devices {
+    if was.is_due(0) { devices[i].is_after_step(was, 0) } else { identical(devices[i], was) }
+  }
+
   var sent = List<Transmission>()
-  for edit device in @devices {
+  for at, edit device in devices {
+    invariant outgoing.are_multicasts(sent, (old devices)[..at].flat_map(was => was.packets_due(0)))
+
     if device.run_due_step() is some(packet) { sent.push(:multicast(packet)) }
   }
 
