@@ -216,10 +216,26 @@ table pending_after(step: Step) -> Pending? {
 
 // Adds the records that this device sends in reply to a query (R8 to R10).
 pub fn Device.answer(edit self, query: Query, edit answers: Answers) {
-  claim if not (old self).has_probed() or not (old self).is_live() { answers == old answers }
+  claim if not (old self).has_probed() or not (old self).is_live() {
+    answers == old answers and identical(self, old self)
+  }
+
   claim answers.unicast == old answers.unicast + (old self).unicast_answers(query)
   claim answers.multicast == old answers.multicast + (old self).multicast_answers(query)
-  claim @history == (old @history).after_multicast((old self).multicast_answers(query))
+  claim @is_after_answers(old self, query)
+
+  // An app gets each record that it asks for, unless it knows it or it was just multicast.
+  claim every record in @identity.records {
+    if @owes(record, query) and not (old @history).has_multicast_within(record, 1000) {
+      answers.multicast.has(record) or answers.unicast.has(record)
+    }
+  }
+
+  // No stream of queries can make a device multicast a record more than four times a second.
+  claim every record in answers.multicast[old answers.multicast.size..] {
+    not (old @history).has_multicast_within(record, 250)
+      and @history.has_multicast_within(record, 1)
+  }
 
   if not @is_live() { return }
   gap_ms = if query.authority.is_empty() { repeat_gap_ms } else { defense_gap_ms }
@@ -254,6 +270,14 @@ pub fn Device.answer(edit self, query: Query, edit answers: Answers) {
   }
 
   @history = proof_only(@history.after_multicast((old self).multicast_answers(query)))
+}
+
+// Answering changes only what's known of the latest multicasts.
+pub spec fn Device.is_after_answers(self, was: Device, query: Query) -> Bool {
+  @is_same_device(was)
+    and @pending == was.pending
+    and @conflict_count == was.conflict_count
+    and @history == was.history.after_multicast(was.multicast_answers(query))
 }
 
 pub spec fn Device.unicast_answers(self, query: Query) -> [Record] {
@@ -295,7 +319,14 @@ pub fn Device.hear_rival(edit self, authority: [Record]) {
 
 pub spec fn Device.is_after_rival(self, was: Device, authority: [Record]) -> Bool {
   if was.is_live() or not was.identity.loses_to(authority) { return identical(self, was) }
-  @is_restarted(1000) and @identity == was.identity and @conflict_count == was.conflict_count
+  @is_restarted(1000)
+    and @is_same_device(was)
+    and @conflict_count == was.conflict_count
+    and @history == was.history.after_restart()
+}
+
+pub spec fn Device.is_after_query(self, was: Device, query: Query) -> Bool {
+  if was.is_live() { @is_after_answers(was, query) } else { @is_after_rival(was, query.authority) }
 }
 
 pub fn Device.has_conflict(self, records: [Record]) -> Bool {

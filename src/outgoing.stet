@@ -16,6 +16,12 @@ pub type Datagram { pub readonly bytes: List<u8> }
 
 pub type Transmission = multicast(Datagram) | unicast(Datagram)
 
+pub spec fn Transmission.bytes(self) -> [u8] {
+  match self {
+    :multicast(packet) | :unicast(packet) => packet.bytes
+  }
+}
+
 pub spec fn are_multicasts(sent: [Transmission], packets: [List<u8>]) -> Bool {
   sent.size == packets.size
     and every i, each in sent { each is :multicast(packet) and packet.bytes == packets[i] }
@@ -71,9 +77,9 @@ pub fn response(answers: [Record]) -> Datagram {
   Datagram { bytes: packet }
 }
 
-pub fn responses(answers: [Record]) -> List<Datagram> {
-  proved require every record in answers { wire.is_record(record) and fits([record]) }
-  claim result.map(packet => packet.bytes) == batches(answers).map(batch => wire.response(batch))
+fn responses(answers: [Record]) -> List<Datagram> {
+  proved require every record in answers { is_sendable(record) }
+  claim are_responses(result.map(packet => packet.bytes), answers)
 
   parts = batches(answers)
   var packets = List<Datagram>()
@@ -86,11 +92,49 @@ pub fn responses(answers: [Record]) -> List<Datagram> {
     packets.push(response(batch))
   }
 
+  prove packets.map(packet => packet.bytes) == parts.map(batch => wire.response(batch))
   packets
 }
 
+// Whether the packets are responses that carry just these answers, packed as R11 says.
+pub spec fn are_responses(packets: [List<u8>], answers: [Record]) -> Bool {
+  opaque
+  any parts: List<List<Record>> {
+    is_packing(parts, answers) and packets == parts.map(batch => wire.response(batch))
+  }
+}
+
+pub fn answers_to_send(multicast: [Record], unicast: [Record]) -> List<Transmission> {
+  proved require every record in multicast { is_sendable(record) }
+  proved require every record in unicast { is_sendable(record) }
+  claim are_answers(result, multicast, unicast)
+
+  var sent = List<Transmission>()
+  to_all = responses(multicast)
+  to_asker = responses(unicast)
+  for packet in to_all { sent.push(:multicast(packet)) }
+  for packet in to_asker { sent.push(:unicast(packet)) }
+  prove sent[..to_all.size].map(each => each.bytes()) == to_all.map(packet => packet.bytes)
+  prove sent[to_all.size..].map(each => each.bytes()) == to_asker.map(packet => packet.bytes)
+  sent
+}
+
+pub spec fn is_sendable(record: Record) -> Bool {
+  wire.is_record(record) and 12 + wire.record_size(record) <= 1400
+}
+
+// Whether `sent` is the responses for the multicast answers, and then those for the unicast ones.
+pub spec fn are_answers(sent: [Transmission], multicast: [Record], unicast: [Record]) -> Bool {
+  opaque
+  any count in 0..=sent.size {
+    (every i, each in sent { (each is :multicast(_)) == (i < count) })
+      and are_responses(sent[..count].map(each => each.bytes()), multicast)
+      and are_responses(sent[count..].map(each => each.bytes()), unicast)
+  }
+}
+
 // Spreads answers over responses, each of which takes records until the next wouldn't fit (R11).
-pub fn batches(answers: [Record]) -> List<List<Record>> {
+fn batches(answers: [Record]) -> List<List<Record>> {
   claim is_packing(result, answers)
 
   var full = List<List<Record>>(), batch = List<Record>(), packet_size = header_size

@@ -68,17 +68,42 @@ pub fn Responder.remove(edit self, id: Id) -> List<Transmission> fails Refusal {
 }
 
 pub fn Responder.receive(edit self, packet: Packet) -> List<Transmission> {
+  claim @devices.size == old @devices.size
+  claim match packet {
+    :query(query) => are_answers(result, old @devices, query)
+      and every i, was in old @devices { @devices[i].is_after_query(was, query) }
+    :response(_) => true
+    :ignored => result.is_empty() and identical(self, old self)
+  }
+
   var sent = List<Transmission>()
   match packet {
     :query(query) => {
-      sent = @answer(query)
+      sent = answer(edit @devices, query)
       for edit device in @devices { device.hear_rival(query.authority) }
     }
     :response(records) => resolve_conflicts(edit @devices, records)
     :ignored => {}
   }
 
-  sent + run_due_steps(edit @devices)
+  spec heard = @devices
+  steps = run_due_steps(edit @devices)
+  prove if packet is not :response(_) { steps.is_empty() } by { no_packets_due(heard) }
+  sent + steps
+}
+
+spec fn are_answers(sent: [Transmission], devices: [Device], query: Query) -> Bool {
+  outgoing.are_answers(
+    sent,
+    devices.flat_map(device => device.multicast_answers(query)),
+    devices.flat_map(device => device.unicast_answers(query)),
+  )
+}
+
+proof fn no_packets_due(devices: [Device]) {
+  claim if every device in devices { not device.is_due(0) } {
+    devices.flat_map(device => device.packets_due(0)).is_empty()
+  }
 }
 
 pub fn Responder.tick(edit self, elapsed: Elapsed) -> List<Transmission> {
@@ -115,12 +140,24 @@ fn Responder.position_of(self, id: Id) -> Size fails Refusal {
   @devices.find_where(device => device.equipment.id == id) else fail Refusal.not_found
 }
 
-fn Responder.answer(edit self, query: Query) -> List<Transmission> {
-  var answers = Answers {}, sent = List<Transmission>()
-  for edit device in @devices { device.answer(query, edit answers) }
-  for packet in outgoing.responses(answers.multicast) { sent.push(:multicast(packet)) }
-  for packet in outgoing.responses(answers.unicast) { sent.push(:unicast(packet)) }
-  sent
+fn answer(edit devices: List<Device>, query: Query) -> List<Transmission> {
+  claim are_answers(result, old devices, query)
+  claim devices.size == old devices.size
+  claim every i, was in old devices {
+    if was.is_live() { devices[i].is_after_answers(was, query) } else { identical(devices[i], was) }
+  }
+
+  var answers = Answers {}
+  for at, edit device in devices {
+    invariant answers.multicast == (old devices)[..at].flat_map(was => was.multicast_answers(query))
+    invariant answers.unicast == (old devices)[..at].flat_map(was => was.unicast_answers(query))
+    invariant every record in answers.multicast { outgoing.is_sendable(record) }
+    invariant every record in answers.unicast { outgoing.is_sendable(record) }
+
+    device.answer(query, edit answers)
+  }
+
+  outgoing.answers_to_send(answers.multicast, answers.unicast)
 }
 
 // A label that one device gives up here is free for the devices after it.
