@@ -178,6 +178,7 @@ pub spec fn Device.packets_due(self, elapsed: Int) -> [List<u8>] {
 pub spec fn Device.is_after_step(self, was: Device, elapsed: Int) -> Bool {
   so_far = was.history.after_time(elapsed)
   @is_same_device(was)
+    and @conflict_count == (if @is_live() and not was.is_live() { 0 } else { was.conflict_count })
     and if so_far.probes.size < 3 {
       not @is_live()
         and @history == so_far.after_probe(was.identity.probe_bytes())
@@ -203,7 +204,7 @@ pub spec fn Device.is_after_wait(self, was: Device, elapsed: Int) -> Bool {
 }
 
 pub spec fn Device.is_same_device(self, was: Device) -> Bool {
-  @equipment == was.equipment and @identity == was.identity
+  @equipment == was.equipment and @identity == was.identity and @label_number == was.label_number
 }
 
 table pending_after(step: Step) -> Pending? {
@@ -330,25 +331,19 @@ pub spec fn Device.is_after_query(self, was: Device, query: Query) -> Bool {
 }
 
 pub fn Device.has_conflict(self, records: [Record]) -> Bool {
-  claim result == any record in records { @identity.is_conflict(record, @is_live()) }
+  claim result == @is_in_conflict(records)
 
   records.any(record => @identity.conflicts_with(record, @is_live()))
 }
 
+pub spec fn Device.is_in_conflict(self, records: [Record]) -> Bool {
+  any record in records { @identity.is_conflict(record, @is_live()) }
+}
+
 // Starts probing again, under a new label unless the device was live (R14).
 pub fn Device.resolve_conflict(edit self, labels_in_use: [Text]) {
-  claim @equipment == old @equipment
-  claim @conflict_count == old @conflict_count + 1
-  claim @is_restarted(if @conflict_count >= 15 { 5000 } else { 0 })
-  claim if (old self).is_live() {
-    @identity.label == old @identity.label
-  } else {
-    not labels_in_use.has(@identity.label)
-      and @label_number > old @label_number
-      and every skipped in old @label_number + 1..@label_number {
-        rename.is_in_use(@equipment.id, skipped, labels_in_use)
-      }
-  }
+  claim @is_after_conflict(old self, labels_in_use) and @is_restarted(@conflict_wait_ms())
+  claim (old self).is_live() or not labels_in_use.has(@identity.label)
 
   is_renamed = not @is_live()
   @conflict_count += 1
@@ -357,6 +352,28 @@ pub fn Device.resolve_conflict(edit self, labels_in_use: [Text]) {
     @label_number = rename.next_number(@equipment.id, @label_number, labels_in_use)
     @identity = Frozen.of(Identity.new(@equipment, rename.numbered(@equipment.id, @label_number)))
   }
+}
+
+// Whether the device has counted one conflict, and has the label that R14 gives it.
+pub spec fn Device.is_after_conflict(self, was: Device, labels_in_use: [Text]) -> Bool {
+  @equipment == was.equipment
+    and @history.now == was.history.now
+    and @conflict_count == was.conflict_count + 1
+    and if was.is_live() {
+      @identity == was.identity
+    } else {
+      rename.is_next(@equipment.id, was.label_number, labels_in_use, @label_number)
+    }
+}
+
+pub spec fn Device.conflict_wait_ms(self) -> Int {
+  if @conflict_count >= 15 { 5000 } else { 0 }
+}
+
+// Whether the device has just restarted for a conflict, and has sent its first probe if it's due.
+pub spec fn Device.is_probing_again(self) -> Bool {
+  if @conflict_wait_ms() > 0 { return @is_restarted(@conflict_wait_ms()) }
+  not @is_live() and @history.probes.size == 1 and @pending?.wait_ms == 250
 }
 
 fn Device.restart(edit self, wait_ms: Int) {

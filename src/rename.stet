@@ -24,9 +24,16 @@ pub fn next_number(id: Str, last_number: Int, labels_in_use: [Text]) -> Int {
   number
 }
 
+pub spec fn is_next(id: [u8], last_number: Int, labels_in_use: [Text], number: Int) -> Bool {
+  opaque
+  number > last_number
+    and not is_in_use(id, number, labels_in_use)
+    and every skipped in last_number + 1..number { is_in_use(id, skipped, labels_in_use) }
+}
+
 pub spec fn label_of(id: [u8], number: Int) -> [u8] { id + "-" + signed_decimal(number) }
 
-pub spec fn is_in_use(id: [u8], number: Int, labels: [Text]) -> Bool {
+spec fn is_in_use(id: [u8], number: Int, labels: [Text]) -> Bool {
   any label in labels { label == label_of(id, number) }
 }
 

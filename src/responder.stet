@@ -14,6 +14,15 @@ pub type Responder { devices: List<Device> }
   claim @devices.all_distinct(device => device.equipment.id)
   claim @devices.all_distinct(device => device.identity.label)
 
+  // Only a TICK moves the devices' clock.
+  claim every method except [tick] {
+    every device in @devices {
+      every was in old @devices {
+        if was.equipment.id == device.equipment.id { device.history.now == was.history.now }
+      }
+    }
+  }
+
   // No command leaves a step due (R3), so none can set off a step that an earlier one owed.
   claim every device in @devices { not device.is_due(0) }
 
@@ -67,29 +76,72 @@ pub fn Responder.remove(edit self, id: Id) -> List<Transmission> fails Refusal {
   if device.is_live() { [:multicast(device.identity.goodbye())] } else { [] }
 }
 
+// Only a response can make a step due, so only that has to run them.
 pub fn Responder.receive(edit self, packet: Packet) -> List<Transmission> {
-  claim @devices.size == old @devices.size
   claim match packet {
-    :query(query) => are_answers(result, old @devices, query)
-      and every i, was in old @devices { @devices[i].is_after_query(was, query) }
-    :response(_) => true
+    :query(query) => @is_after_query(old self, query, result)
+    :response(records) => @is_after_response(old self, records, result)
     :ignored => result.is_empty() and identical(self, old self)
   }
 
-  var sent = List<Transmission>()
   match packet {
-    :query(query) => {
-      sent = answer(edit @devices, query)
-      for edit device in @devices { device.hear_rival(query.authority) }
-    }
-    :response(records) => resolve_conflicts(edit @devices, records)
-    :ignored => {}
+    :query(query) => @hear_query(query)
+    :response(records) => @hear_response(records)
+    :ignored => []
+  }
+}
+
+fn Responder.hear_query(edit self, query: Query) -> List<Transmission> {
+  claim @is_after_query(old self, query, result)
+
+  sent = answer(edit @devices, query)
+  for edit device in @devices { device.hear_rival(query.authority) }
+  sent
+}
+
+fn Responder.hear_response(edit self, records: [Record]) -> List<Transmission> {
+  claim @is_after_response(old self, records, result)
+
+  resolve_conflicts(edit @devices, records)
+  spec resolved = @devices
+  sent = run_due_steps(edit @devices)
+  prove every i in 0..resolved.size {
+    labels_at_turn(old @devices, @devices, i) == labels_at_turn(old @devices, resolved, i)
   }
 
-  spec heard = @devices
-  steps = run_due_steps(edit @devices)
-  prove if packet is not :response(_) { steps.is_empty() } by { no_packets_due(heard) }
-  sent + steps
+  proof flat_map_same(
+    resolved,
+    device => device.packets_due(0),
+    range_list(0, resolved.size),
+    i => new_probe(old @devices, @devices, records, i),
+  )
+  sent
+}
+
+spec fn Responder.is_after_query(self, was: Responder, query: Query, sent: [Transmission]) -> Bool {
+  opaque
+  are_answers(sent, was.devices, query)
+    and @devices.size == was.devices.size
+    and every i, device in @devices { device.is_after_query(was.devices[i], query) }
+}
+
+spec fn Responder.is_after_response(
+  self,
+  was: Responder,
+  records: [Record],
+  sent: [Transmission],
+) -> Bool {
+  opaque
+  outgoing.are_multicasts(sent, new_probes(was.devices, @devices, records))
+    and @devices.size == was.devices.size
+    and every i, device in @devices {
+      if was.devices[i].is_in_conflict(records) {
+        device.is_after_conflict(was.devices[i], labels_at_turn(was.devices, @devices, i))
+          and device.is_probing_again()
+      } else {
+        identical(device, was.devices[i])
+      }
+    }
 }
 
 spec fn are_answers(sent: [Transmission], devices: [Device], query: Query) -> Bool {
@@ -100,10 +152,30 @@ spec fn are_answers(sent: [Transmission], devices: [Device], query: Query) -> Bo
   )
 }
 
-proof fn no_packets_due(devices: [Device]) {
-  claim if every device in devices { not device.is_due(0) } {
-    devices.flat_map(device => device.packets_due(0)).is_empty()
+// The first probes of the devices that these records restart, if they don't have to wait.
+spec fn new_probes(was: [Device], now: [Device], records: [Record]) -> [List<u8>] {
+  range_list(0, was.size).flat_map(i => new_probe(was, now, records, i))
+}
+
+spec fn new_probe(was: [Device], now: [Device], records: [Record], i: Int) -> [List<u8>] {
+  if 0 <= i < min(was.size, now.size)
+      and was[i].is_in_conflict(records)
+      and now[i].conflict_wait_ms() == 0 {
+    [now[i].identity.probe_bytes()]
+  } else {
+    []
   }
+}
+
+// The labels in use once the devices before this one have had their conflicts resolved.
+spec fn labels_at_turn(was: [Device], now: [Device], turn: Int) -> [Text] {
+  require 0 <= turn <= was.size, turn <= now.size
+  claim result.size == was.size
+  claim every i, label in result {
+    label == if i < turn { now[i].identity.label } else { was[i].identity.label }
+  }
+
+  (now[..turn] + was[turn..]).map(device => device.identity.label)
 }
 
 pub fn Responder.tick(edit self, elapsed: Elapsed) -> List<Transmission> {
@@ -165,21 +237,37 @@ fn resolve_conflicts(edit devices: List<Device>, records: [Record]) {
   proved require devices.all_distinct(device => device.identity.label)
   claim devices.all_distinct(device => device.identity.label)
   claim devices.size == old devices.size
-  claim every i, was in old devices { devices[i].equipment == was.equipment }
+  claim are_resolved(old devices, devices, records, devices.size)
 
   for at in 0..devices.size {
     invariant devices.size == old devices.size
     invariant devices.all_distinct(device => device.identity.label)
-    invariant every i, was in old devices { devices[i].equipment == was.equipment }
+    invariant are_resolved(old devices, devices, records, at)
 
     if devices[at].has_conflict(records) {
       labels_in_use = labels_of(devices)
       spec earlier = devices
       prove every i in 0..earlier.size { labels_in_use[i] == earlier[i].identity.label }
       devices[at].resolve_conflict(labels_in_use)
+      prove labels_in_use == labels_at_turn(old devices, devices, at)
+      prove every i in 0..at {
+        labels_at_turn(old devices, devices, i) == labels_at_turn(old devices, earlier, i)
+      }
+
       prove every i in 0..earlier.size {
         i == at or devices[at].identity.label != earlier[i].identity.label
       }
+    }
+  }
+}
+
+spec fn are_resolved(was: [Device], now: [Device], records: [Record], count: Int) -> Bool {
+  was.size == now.size and every i, device in now {
+    if i < count and was[i].is_in_conflict(records) {
+      device.is_after_conflict(was[i], labels_at_turn(was, now, i))
+        and device.is_restarted(device.conflict_wait_ms())
+    } else {
+      identical(device, was[i])
     }
   }
 }
