@@ -5,8 +5,14 @@ import shared_state
 import tasks
 import server/config
 import server/listener
+import ./device
 import ./responder { Responder }
 import ./talk { Shared }
+
+// Nothing but a command changes the devices, and nothing but a TICK moves their clock.
+claim never uses shared_state.change except [talk.run]
+claim never uses Responder.tick except [talk.run]
+claim never uses device.Device.pass_time except [Responder.tick]
 
 // The exit code is 2 for a bad setting, and 1 for any other failure.
 fn main() {

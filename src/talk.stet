@@ -58,10 +58,17 @@ fn deliver_last_replies(edit connection: listener.Connection) {
 }
 
 fn reply_to(line: [u8]) -> Text {
+  // A refused line changes nothing, and any other makes at most one change.
+  claim result.starts_with("OK")
+    or (result.starts_with("ERR ") and not shared_state.change returned _)
+  claim shared_state.change.calls.size <= 1
+
   run(command.parse(line)) catch refusal { "ERR {refusal.code}" }
 }
 
 fn run(request: Command) -> Text {
+  claim before Responder.tick(_, elapsed) { request == :tick(elapsed) }
+
   match request {
     :add(equipment) => transmit(shared_state.change(Shared, (state, _) => state.add(equipment)))
     :remove(id) => transmit(shared_state.change(Shared, (state, _) => state.remove(id)))
