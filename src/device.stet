@@ -60,6 +60,7 @@ pub type Device {
   }
 
   // The ages agree with what was really multicast.
+  claim every age in @multicast_ages_ms { 0 <= age <= 1000 }
   claim every sent in @history.multicasts { sent.at <= @history.now }
   claim if @is_live() {
     every i in 0..4 {

@@ -5,6 +5,7 @@ import ./equipment { Equipment, Id }
 import ./incoming { Packet, Query }
 import ./outgoing { Transmission }
 import ./refusal { Refusal }
+import ./rename
 
 const max_devices = 64
 
@@ -29,6 +30,7 @@ pub type Responder { devices: List<Device> }
 pub fn Responder.new() -> Responder { Responder { devices: [] } }
 
 pub fn Responder.add(edit self, equipment: Equipment) -> List<Transmission> fails Refusal {
+  claim never panics
   claim (fails :duplicate) == any device in old @devices {
     device.equipment.id == equipment.id or device.identity.label == equipment.id
   }
@@ -57,6 +59,7 @@ pub fn Responder.add(edit self, equipment: Equipment) -> List<Transmission> fail
 }
 
 pub fn Responder.remove(edit self, id: Id) -> List<Transmission> fails Refusal {
+  claim never panics
   claim succeeds == any device in old @devices { device.equipment.id == id }
   claim if fails { identical(self, old self) }
   claim every at, device in old @devices {
@@ -78,6 +81,9 @@ pub fn Responder.remove(edit self, id: Id) -> List<Transmission> fails Refusal {
 
 // Only a response can make a step due, so only that has to run them.
 pub fn Responder.receive(edit self, packet: Packet) -> List<Transmission> {
+  // Those two count conflicts, and would overflow after 2^63 of them.
+  claim never panics except [Device.resolve_conflict, rename.next_number]
+  claim terminates
   claim match packet {
     :query(query) => @is_after_query(old self, query, result)
     :response(records) => @is_after_response(old self, records, result)
@@ -179,6 +185,7 @@ spec fn labels_at_turn(was: [Device], now: [Device], turn: Int) -> [Text] {
 }
 
 pub fn Responder.tick(edit self, elapsed: Elapsed) -> List<Transmission> {
+  claim never panics
   claim outgoing.are_multicasts(
     result,
     (old @devices).flat_map(device => device.packets_due(elapsed)),
@@ -203,6 +210,8 @@ pub fn Responder.tick(edit self, elapsed: Elapsed) -> List<Transmission> {
 }
 
 pub fn Responder.status(self, id: Id) -> Status fails Refusal {
+  claim never panics
+
   @devices[@position_of(id)].status()
 }
 

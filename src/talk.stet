@@ -82,6 +82,8 @@ fn run(request: Command) -> Text {
 }
 
 fn transmit(packets: [Transmission]) -> Text {
+  claim never panics
+
   var reply = "OK"
   for packet in packets { reply.add(" {packet.field()}") }
   reply
