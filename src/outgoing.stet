@@ -27,7 +27,13 @@ pub spec fn are_multicasts(sent: [Transmission], packets: [List<u8>]) -> Bool {
     and every i, each in sent { each is :multicast(packet) and packet.bytes == packets[i] }
 }
 
+pub spec fn Transmission.spelling(self) -> [u8] {
+  (if self is :multicast(_) { "M:" } else { "U:" }) + codec.hex_of(@bytes())
+}
+
 pub fn Transmission.field(self) -> Text {
+  claim result == @spelling()
+
   match self {
     :multicast(packet) => "M:{codec.hex(packet.bytes)}"
     :unicast(packet) => "U:{codec.hex(packet.bytes)}"

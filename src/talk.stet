@@ -82,10 +82,16 @@ fn run(request: Command) -> Text {
 }
 
 fn transmit(packets: [Transmission]) -> Text {
+  claim result == "OK" + packets.flat_map(packet => " " + packet.spelling())
   claim never panics
 
   var reply = "OK"
-  for packet in packets { reply.add(" {packet.field()}") }
+  for at, packet in packets {
+    invariant reply == "OK" + packets[..at].flat_map(done => " " + done.spelling())
+
+    reply.add(" {packet.field()}")
+  }
+
   reply
 }
 
