@@ -65,8 +65,6 @@ fn Reader.questions(edit self, count: u16) -> List<Question> fails Malformed {
 
   var questions = List<Question>()
   for done in 0..count {
-    invariant @bytes == old @bytes
-    invariant if done == 0 { questions.is_empty() and @at == old @at }
     invariant every written: List<Question> {
       if written.size == count and wire.has_questions(@bytes, old @at, written) {
         questions == written[..done]
@@ -110,8 +108,6 @@ fn Reader.records(edit self, count: u16) -> List<Record> fails Malformed {
 
   var records = List<Record>()
   for done in 0..count {
-    invariant @bytes == old @bytes
-    invariant if done == 0 { records.is_empty() and @at == old @at }
     invariant every written: List<Record> {
       if written.size == count and wire.has_records(@bytes, old @at, written) {
         records == written[..done] and wire.has_records(@bytes, @at, written[done..])

@@ -89,16 +89,11 @@ fn responses(answers: [Record]) -> List<Datagram> {
 
   parts = batches(answers)
   var packets = List<Datagram>()
-  for at, batch in parts {
-    invariant packets.size == at
-      and every i in 0..at { packets[i].bytes == wire.response(parts[i]) }
-
+  for batch in parts {
     prove every record in batch { answers.has(record) }
-    prove if batch.size == 1 { batch == [batch[0]] }
     packets.push(response(batch))
   }
 
-  prove packets.map(packet => packet.bytes) == parts.map(batch => wire.response(batch))
   packets
 }
 
@@ -147,10 +142,8 @@ fn batches(answers: [Record]) -> List<List<Record>> {
   for at, record in answers {
     invariant full.flat_map(each => each) + batch == answers[..at]
     invariant packet_size == wire.response(batch).size
-    invariant if at > 0 { not batch.is_empty() } else { full.is_empty() }
     invariant batch.size <= 1 or packet_size <= 1400
     invariant every each in full { each.size == 1 or (each.size > 1 and fits(each)) }
-    invariant every i in 1..full.size { not fits(full[i - 1] + [full[i][0]]) }
     invariant if full.last() is some(last) { not fits(last + [batch[0]]) }
 
     size = record.name.size + record_fields_size + record.data.size

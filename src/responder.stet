@@ -249,22 +249,16 @@ fn resolve_conflicts(edit devices: List<Device>, records: [Record]) {
   claim are_resolved(old devices, devices, records, devices.size)
 
   for at in 0..devices.size {
-    invariant devices.size == old devices.size
     invariant devices.all_distinct(device => device.identity.label)
     invariant are_resolved(old devices, devices, records, at)
 
     if devices[at].has_conflict(records) {
       labels_in_use = labels_of(devices)
       spec earlier = devices
-      prove every i in 0..earlier.size { labels_in_use[i] == earlier[i].identity.label }
       devices[at].resolve_conflict(labels_in_use)
       prove labels_in_use == labels_at_turn(old devices, devices, at)
       prove every i in 0..at {
         labels_at_turn(old devices, devices, i) == labels_at_turn(old devices, earlier, i)
-      }
-
-      prove every i in 0..earlier.size {
-        i == at or devices[at].identity.label != earlier[i].identity.label
       }
     }
   }

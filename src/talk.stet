@@ -86,11 +86,7 @@ fn transmit(packets: [Transmission]) -> Text {
   claim never panics
 
   var reply = "OK"
-  for at, packet in packets {
-    invariant reply == "OK" + packets[..at].flat_map(done => " " + done.spelling())
-
-    reply.add(" {packet.field()}")
-  }
+  for packet in packets { reply.add(" {packet.field()}") }
 
   reply
 }

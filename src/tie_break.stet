@@ -60,7 +60,6 @@ pub proof fn one_is_earlier(a: [Entry], b: [Entry], at: Int) {
 
   if at < a.size and at < b.size {
     entry_order(a[at], b[at])
-    entry_order(b[at], a[at])
     if a[at] == b[at] { one_is_earlier(a, b, at + 1) }
   }
 }

@@ -3,14 +3,6 @@ part of identity
 
 proof fn probe_reads_back(own: Identity) {
   claim incoming.parse(own.probe().bytes) is :query(query) and query.authority == own.records[1..]
-
-  written = incoming.Query {
-    questions: own.questions(),
-    known_answers: [],
-    authority: own.records[1..],
-  }
-
-  prove wire.has_probe(own.probe().bytes, written.questions, written.authority)
 }
 
 proof fn one_set_is_earlier(a: Identity, b: Identity) {

@@ -14,8 +14,6 @@ pub proof fn probe_reads_back(asked: [Question], records: [Record]) {
   claim has_probe(probe(asked, records), asked, records)
 
   packet = probe(asked, records)
-  start = header(0x0000, asked.size, 0, records.size)
-  prove packet == start + questions(asked) + section(records, false)
   header_reads_back(packet, 0x0000, asked.size, 0, records.size)
   questions_read_back(packet, 12, asked)
   records_read_back(packet, 12 + asked.sum(question_size), records, false)
@@ -27,7 +25,6 @@ pub proof fn response_reads_back(records: [Record]) {
 
   packet = response(records)
   prove packet == header(0x8400, 0, records.size, 0) + section(records, true)
-  header_reads_back(packet, 0x8400, 0, records.size, 0)
   records_read_back(packet, 12, records, true)
 }
 
@@ -44,7 +41,6 @@ proof fn questions_read_back(packet: [u8], at: Int, asked: [Question]) {
 
   if asked.first() is some(first) {
     prove questions(asked) == question(first) + questions(asked[1..])
-    parts_appear(packet, at, question(first), questions(asked[1..]))
     questions_read_back(packet, at + question_size(first), asked[1..])
   }
 }
