@@ -1,5 +1,5 @@
 // The names and records that a device has under one label (R1), and the packets that carry them.
-part proofs/identity
+part rules/identity, proofs/identity
 
 import ./dns { Name, Question, Record }
 import ./equipment { Equipment }
@@ -30,14 +30,6 @@ pub type Identity {
   claim is_row(@records[3], 1, @host_name, 120) and @records[3].data.size == 4
   claim every record in @records { wire.is_record(record) and wire.record_size(record) <= 200 }
 
-spec fn local() -> [u8] { [5] + "local" + [0] }
-spec fn tank_tcp_local() -> [u8] { [5] + "_tank" + [4] + "_tcp" + local() }
-
-// A row of R1's table, apart from its data.
-spec fn is_row(record: Record, record_type: u16, name: [u8], ttl: u32) -> Bool {
-  record.record_type == record_type and record.name == name and record.ttl == ttl
-}
-
 pub fn Identity.new(equipment: Equipment, label: Str) -> Identity {
   proved require 1 <= label.size <= 63
   claim result.label == label and result.describes(equipment)
@@ -60,34 +52,8 @@ pub fn Identity.new(equipment: Equipment, label: Str) -> Identity {
   Identity { label, instance_name, host_name, records }
 }
 
-// Whether the records give this equipment's port, kind and address.
-pub spec fn Identity.describes(self, equipment: Equipment) -> Bool {
-  @records[1].data[..6] == [0, 0, 0, 0] + big_endian_bytes(equipment.port, 2)
-    and @records[2].data
-      == if equipment.kind is :probe { [10] + "kind=probe" } else { [9] + "kind=pump" }
-    and @records[3].data == equipment.address[..]
-}
-
 // The records at the device's own two names. The PTR's name is shared by every device.
 fn Identity.unique_records(self) -> [Record] { @records[1..] }
-
-// The questions of a probe (R4).
-pub spec fn Identity.questions(self) -> [Question] {
-  [
-    Question { name: @instance_name, record_type: 255, wants_unicast: true },
-    Question { name: @host_name, record_type: 255, wants_unicast: true },
-  ]
-}
-
-pub spec fn Identity.probe_bytes(self) -> [u8] {
-  opaque
-  wire.probe(@questions(), @records[1..])
-}
-
-pub spec fn Identity.goodbye_bytes(self) -> [u8] {
-  opaque
-  wire.response(@records.map(record => Record { ..record, ttl: 0 }))
-}
 
 pub fn Identity.probe(self) -> Datagram {
   claim result.bytes == @probe_bytes()
@@ -136,33 +102,6 @@ fn entries_at(name: [u8], records: [Record]) -> List<Entry> {
     .map(record => (record.record_type, record.data))
 }
 
-pub spec fn Identity.loses_to(self, rival_records: [Record]) -> Bool {
-  opaque
-  if @is_contested_at(@host_name, rival_records) {
-    @loses_at(@host_name, rival_records)
-  } else {
-    @loses_at(@instance_name, rival_records)
-  }
-}
-
-spec fn Identity.is_contested_at(self, name: [u8], rival_records: [Record]) -> Bool {
-  theirs = claims_on(name, rival_records)
-  not theirs.is_empty() and claims_on(name, @records).sorted() != theirs.sorted()
-}
-
-spec fn Identity.loses_at(self, name: [u8], rival_records: [Record]) -> Bool {
-  tie_break.is_earlier_list(
-    claims_on(name, @records).sorted(),
-    claims_on(name, rival_records).sorted(),
-  )
-}
-
-spec fn claims_on(name: [u8], records: [Record]) -> [Entry] {
-  records
-    .filter(record => dns.is_same_name(record.name, name))
-    .map(record => (record.record_type, record.data))
-}
-
 // When two hosts with one label read each other's probes, exactly one loses. If their records are
 // the same, as when a host hears its own probe, neither does.
 pub proof fn exactly_one_loses(a: Identity, b: Identity) {
@@ -194,16 +133,4 @@ pub fn Identity.conflicts_with(self, record: Record, is_live: Bool) -> Bool {
         and dns.names_match(own.name, record.name)
     )
     and not ours.any(own => own.matches(record))
-}
-
-pub spec fn Identity.is_conflict(self, record: Record, is_live: Bool) -> Bool {
-  opaque
-  at_instance = dns.is_same_name(@instance_name, record.name)
-  at_host = dns.is_same_name(@host_name, record.name)
-  has_our_type =
-    (at_instance and record.record_type is 33 | 16) or (at_host and record.record_type == 1)
-  record.ttl > 0
-    and (at_instance or at_host)
-    and (has_our_type or not is_live)
-    and every own in @records { not dns.is_same_record(own, record) }
 }

@@ -1,4 +1,6 @@
 // Writes the packets that the hub transmits.
+part rules/outgoing
+
 import codec
 import ./dns { Question, Record }
 import ./wire
@@ -15,21 +17,6 @@ pub type Datagram { pub readonly bytes: List<u8> }
   claim wire.is_well_formed(@bytes)
 
 pub type Transmission = multicast(Datagram) | unicast(Datagram)
-
-pub spec fn Transmission.bytes(self) -> [u8] {
-  match self {
-    :multicast(packet) | :unicast(packet) => packet.bytes
-  }
-}
-
-pub spec fn are_multicasts(sent: [Transmission], packets: [List<u8>]) -> Bool {
-  sent.size == packets.size
-    and every i, each in sent { each is :multicast(packet) and packet.bytes == packets[i] }
-}
-
-pub spec fn Transmission.spelling(self) -> [u8] {
-  (if self is :multicast(_) { "M:" } else { "U:" }) + codec.hex_of(@bytes())
-}
 
 pub fn Transmission.field(self) -> Text {
   claim result == @spelling()
@@ -97,14 +84,7 @@ fn responses(answers: [Record]) -> List<Datagram> {
   packets
 }
 
-// Whether the packets are responses that carry just these answers, packed as R11 says.
-pub spec fn are_responses(packets: [List<u8>], answers: [Record]) -> Bool {
-  opaque
-  any parts: List<List<Record>> {
-    is_packing(parts, answers) and packets == parts.map(batch => wire.response(batch))
-  }
-}
-
+// Multicast packets come before unicast ones (R11).
 pub fn answers_to_send(multicast: [Record], unicast: [Record]) -> List<Transmission> {
   proved require every record in multicast { is_sendable(record) }
   proved require every record in unicast { is_sendable(record) }
@@ -118,20 +98,6 @@ pub fn answers_to_send(multicast: [Record], unicast: [Record]) -> List<Transmiss
   prove sent[..to_all.size].map(each => each.bytes()) == to_all.map(packet => packet.bytes)
   prove sent[to_all.size..].map(each => each.bytes()) == to_asker.map(packet => packet.bytes)
   sent
-}
-
-pub spec fn is_sendable(record: Record) -> Bool {
-  wire.is_record(record) and 12 + wire.record_size(record) <= 1400
-}
-
-// Whether `sent` is the responses for the multicast answers, and then those for the unicast ones.
-pub spec fn are_answers(sent: [Transmission], multicast: [Record], unicast: [Record]) -> Bool {
-  opaque
-  any count in 0..=sent.size {
-    (every i, each in sent { (each is :multicast(_)) == (i < count) })
-      and are_responses(sent[..count].map(each => each.bytes()), multicast)
-      and are_responses(sent[count..].map(each => each.bytes()), unicast)
-  }
 }
 
 // Spreads answers over responses, each of which takes records until the next wouldn't fit (R11).
@@ -159,16 +125,6 @@ fn batches(answers: [Record]) -> List<List<Record>> {
   if not batch.is_empty() { full.push(batch) }
   full
 }
-
-// The batches hold the answers in order. None is empty, none is too large unless its one record is,
-// and none has room for the record after it.
-pub spec fn is_packing(parts: [List<Record>], answers: [Record]) -> Bool {
-  parts.flat_map(each => each) == answers
-    and (every each in parts { each.size == 1 or (each.size > 1 and fits(each)) })
-    and every i in 1..parts.size { not fits(parts[i - 1] + [parts[i][0]]) }
-}
-
-pub spec fn fits(answers: [Record]) -> Bool { wire.response(answers).size <= 1400 }
 
 fn header(flags: u16, questions: Size = 0, answers: Size = 0, authority: Size = 0) -> List<u8> {
   claim result == wire.header(flags, questions, answers, authority)

@@ -1,4 +1,6 @@
 // The state that all connections share, and what each command does to it.
+part rules/responder
+
 import ./device { Answers, Device, Elapsed, Status }
 import ./dns { Record }
 import ./equipment { Equipment, Id }
@@ -81,7 +83,7 @@ pub fn Responder.remove(edit self, id: Id) -> List<Transmission> fails Refusal {
 
 // Only a response can make a step due, so only that has to run them.
 pub fn Responder.receive(edit self, packet: Packet) -> List<Transmission> {
-  // Those two count conflicts, and would overflow after 2^63 of them.
+  // These two functions count conflicts, and would overflow after 2^63 of them.
   claim never panics except [Device.resolve_conflict, rename.next_number]
   claim terminates
   claim match packet {
@@ -122,66 +124,6 @@ fn Responder.hear_response(edit self, records: [Record]) -> List<Transmission> {
     i => new_probe(old @devices, @devices, records, i),
   )
   sent
-}
-
-spec fn Responder.is_after_query(self, was: Responder, query: Query, sent: [Transmission]) -> Bool {
-  opaque
-  are_answers(sent, was.devices, query)
-    and @devices.size == was.devices.size
-    and every i, device in @devices { device.is_after_query(was.devices[i], query) }
-}
-
-spec fn Responder.is_after_response(
-  self,
-  was: Responder,
-  records: [Record],
-  sent: [Transmission],
-) -> Bool {
-  opaque
-  outgoing.are_multicasts(sent, new_probes(was.devices, @devices, records))
-    and @devices.size == was.devices.size
-    and every i, device in @devices {
-      if was.devices[i].is_in_conflict(records) {
-        device.is_after_conflict(was.devices[i], labels_at_turn(was.devices, @devices, i))
-          and device.is_probing_again()
-      } else {
-        identical(device, was.devices[i])
-      }
-    }
-}
-
-spec fn are_answers(sent: [Transmission], devices: [Device], query: Query) -> Bool {
-  outgoing.are_answers(
-    sent,
-    devices.flat_map(device => device.multicast_answers(query)),
-    devices.flat_map(device => device.unicast_answers(query)),
-  )
-}
-
-// The first probes of the devices that these records restart, if they don't have to wait.
-spec fn new_probes(was: [Device], now: [Device], records: [Record]) -> [List<u8>] {
-  range_list(0, was.size).flat_map(i => new_probe(was, now, records, i))
-}
-
-spec fn new_probe(was: [Device], now: [Device], records: [Record], i: Int) -> [List<u8>] {
-  if 0 <= i < min(was.size, now.size)
-      and was[i].is_in_conflict(records)
-      and now[i].conflict_wait_ms() == 0 {
-    [now[i].identity.probe_bytes()]
-  } else {
-    []
-  }
-}
-
-// The labels in use once the devices before this one have had their conflicts resolved.
-spec fn labels_at_turn(was: [Device], now: [Device], turn: Int) -> [Text] {
-  require 0 <= turn <= was.size, turn <= now.size
-  claim result.size == was.size
-  claim every i, label in result {
-    label == if i < turn { now[i].identity.label } else { was[i].identity.label }
-  }
-
-  (now[..turn] + was[turn..]).map(device => device.identity.label)
 }
 
 pub fn Responder.tick(edit self, elapsed: Elapsed) -> List<Transmission> {
@@ -260,17 +202,6 @@ fn resolve_conflicts(edit devices: List<Device>, records: [Record]) {
       prove every i in 0..at {
         labels_at_turn(old devices, devices, i) == labels_at_turn(old devices, earlier, i)
       }
-    }
-  }
-}
-
-spec fn are_resolved(was: [Device], now: [Device], records: [Record], count: Int) -> Bool {
-  was.size == now.size and every i, device in now {
-    if i < count and was[i].is_in_conflict(records) {
-      device.is_after_conflict(was[i], labels_at_turn(was, now, i))
-        and device.is_restarted(device.conflict_wait_ms())
-    } else {
-      identical(device, was[i])
     }
   }
 }

@@ -47,7 +47,7 @@ pub proof fn exactly_one_backs_off(a: [Entry], b: [Entry]) {
   claim if decide(a, b) is :tie { is_permutation(a, b) }
 }
 
-// The two lists are known to agree before `at`.
+// Of two different lists, exactly one is the earlier. They're known to agree before `at`.
 pub proof fn one_is_earlier(a: [Entry], b: [Entry], at: Int) {
   require 0 <= at <= a.size, at <= b.size, a[..at] == b[..at]
   claim if a == b {

@@ -1,0 +1,139 @@
+// The specification's rules for one device, in the terms that its claims use.
+part of device
+
+// Whether the device has sent three probes under its present label since it last restarted, and
+// waited 250 ms after each.
+pub spec fn Device.has_probed(self) -> Bool {
+  @history.probes.size == 3 and @history.has_only_probed(@identity.probe_bytes(), @history.now)
+}
+
+// Whether the device has all three probes ahead of it, the first in `wait_ms`.
+pub spec fn Device.is_restarted(self, wait_ms: Int) -> Bool {
+  not @is_live() and @history.probes.is_empty() and @pending?.wait_ms == wait_ms
+}
+
+pub spec fn Device.is_due(self, elapsed: Int) -> Bool {
+  @pending is some(pending) and pending.wait_ms <= elapsed
+}
+
+// The packet of the step that's due after `elapsed`, if one is.
+pub spec fn Device.packets_due(self, elapsed: Int) -> [List<u8>] {
+  if not @is_due(elapsed) { return [] }
+  if @history.probes.size < 3 {
+    [@identity.probe_bytes()]
+  } else {
+    [wire.response(@identity.records)]
+  }
+}
+
+// Whether the device is what `was` becomes if `elapsed` passes and it then runs one step.
+pub spec fn Device.is_after_step(self, was: Device, elapsed: Int) -> Bool {
+  so_far = was.history.after_time(elapsed)
+  @is_same_device(was)
+    and @conflict_count == (if @is_live() and not was.is_live() { 0 } else { was.conflict_count })
+    and if so_far.probes.size < 3 {
+      not @is_live()
+        and @history == so_far.after_probe(was.identity.probe_bytes())
+        and @pending?.wait_ms == 250
+    } else {
+      @is_live()
+        and @history == so_far.after_multicast(was.identity.records)
+        and @pending?.wait_ms == if was.is_live() { none } else { 1000 }
+    }
+}
+
+// Whether the device is what `was` becomes if `elapsed` passes and it runs no step.
+pub spec fn Device.is_after_wait(self, was: Device, elapsed: Int) -> Bool {
+  @is_same_device(was)
+    and @history == was.history.after_time(elapsed)
+    and @conflict_count == was.conflict_count
+    and match was.pending {
+      none => @pending is none
+      some(earlier) => @pending is some(pending)
+        and pending.step == earlier.step
+        and pending.wait_ms == max(earlier.wait_ms - elapsed, 0)
+    }
+}
+
+pub spec fn Device.is_same_device(self, was: Device) -> Bool {
+  @equipment == was.equipment and @identity == was.identity and @label_number == was.label_number
+}
+
+// Answering changes only what's known of the latest multicasts.
+pub spec fn Device.is_after_answers(self, was: Device, query: Query) -> Bool {
+  @is_same_device(was)
+    and @pending == was.pending
+    and @conflict_count == was.conflict_count
+    and @history == was.history.after_multicast(was.multicast_answers(query))
+}
+
+pub spec fn Device.unicast_answers(self, query: Query) -> [Record] {
+  @identity.records.filter(record => @unicasts(record, query))
+}
+
+pub spec fn Device.multicast_answers(self, query: Query) -> [Record] {
+  @identity.records.filter(record => @multicasts(record, query))
+}
+
+spec fn Device.unicasts(self, record: Record, query: Query) -> Bool {
+  @owes(record, query) and asks_unicast(query, record)
+}
+
+// The limit on multicasts is read from what was sent, and not from the ages that the code keeps.
+spec fn Device.multicasts(self, record: Record, query: Query) -> Bool {
+  gap_ms = if query.authority.is_empty() { 1000 } else { 250 }
+  @owes(record, query)
+    and not asks_unicast(query, record)
+    and not @history.has_multicast_within(record, gap_ms)
+}
+
+// Whether a query selects this record of the device's (R8), and doesn't already know it (R9).
+spec fn Device.owes(self, record: Record, query: Query) -> Bool {
+  @is_live()
+    and (any asked in query.questions { dns.is_asked_for(record, asked) })
+    and not suppression.is_known(record, query.known_answers)
+}
+
+spec fn asks_unicast(query: Query, record: Record) -> Bool {
+  every asked in query.questions { asked.wants_unicast or not dns.is_asked_for(record, asked) }
+}
+
+// A probing device that loses restarts in a second under the same label. Nothing else changes
+// (R12).
+pub spec fn Device.is_after_rival(self, was: Device, authority: [Record]) -> Bool {
+  if was.is_live() or not was.identity.loses_to(authority) { return identical(self, was) }
+  @is_restarted(1000)
+    and @is_same_device(was)
+    and @conflict_count == was.conflict_count
+    and @history == was.history.after_restart()
+}
+
+pub spec fn Device.is_after_query(self, was: Device, query: Query) -> Bool {
+  if was.is_live() { @is_after_answers(was, query) } else { @is_after_rival(was, query.authority) }
+}
+
+pub spec fn Device.is_in_conflict(self, records: [Record]) -> Bool {
+  any record in records { @identity.is_conflict(record, @is_live()) }
+}
+
+// Whether the device has counted one conflict, and has the label that R14 gives it.
+pub spec fn Device.is_after_conflict(self, was: Device, labels_in_use: [Text]) -> Bool {
+  @equipment == was.equipment
+    and @history.now == was.history.now
+    and @conflict_count == was.conflict_count + 1
+    and if was.is_live() {
+      @identity == was.identity
+    } else {
+      rename.is_next(@equipment.id, was.label_number, labels_in_use, @label_number)
+    }
+}
+
+pub spec fn Device.conflict_wait_ms(self) -> Int {
+  if @conflict_count >= 15 { 5000 } else { 0 }
+}
+
+// Whether the device has just restarted for a conflict, and has sent its first probe if it's due.
+pub spec fn Device.is_probing_again(self) -> Bool {
+  if @conflict_wait_ms() > 0 { return @is_restarted(@conflict_wait_ms()) }
+  not @is_live() and @history.probes.size == 1 and @pending?.wait_ms == 250
+}

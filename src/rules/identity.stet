@@ -1,0 +1,78 @@
+// The specification's rules for a device's records, in the terms that its claims use.
+part of identity
+
+spec fn local() -> [u8] { [5] + "local" + [0] }
+
+spec fn tank_tcp_local() -> [u8] { [5] + "_tank" + [4] + "_tcp" + local() }
+
+// A row of R1's table, apart from its data.
+spec fn is_row(record: Record, record_type: u16, name: [u8], ttl: u32) -> Bool {
+  record.record_type == record_type and record.name == name and record.ttl == ttl
+}
+
+// Whether the records give this equipment's port, kind and address.
+pub spec fn Identity.describes(self, equipment: Equipment) -> Bool {
+  @records[1].data[..6] == [0, 0, 0, 0] + big_endian_bytes(equipment.port, 2)
+    and @records[2].data
+      == if equipment.kind is :probe { [10] + "kind=probe" } else { [9] + "kind=pump" }
+    and @records[3].data == equipment.address[..]
+}
+
+// The questions of a probe (R4).
+pub spec fn Identity.questions(self) -> [Question] {
+  [
+    Question { name: @instance_name, record_type: 255, wants_unicast: true },
+    Question { name: @host_name, record_type: 255, wants_unicast: true },
+  ]
+}
+
+pub spec fn Identity.probe_bytes(self) -> [u8] {
+  opaque
+  wire.probe(@questions(), @records[1..])
+}
+
+pub spec fn Identity.goodbye_bytes(self) -> [u8] {
+  opaque
+  wire.response(@records.map(record => Record { ..record, ttl: 0 }))
+}
+
+// The host name decides, and the instance name only if the rival ties there or is silent (R12).
+pub spec fn Identity.loses_to(self, rival_records: [Record]) -> Bool {
+  opaque
+  if @is_contested_at(@host_name, rival_records) {
+    @loses_at(@host_name, rival_records)
+  } else {
+    @loses_at(@instance_name, rival_records)
+  }
+}
+
+spec fn Identity.is_contested_at(self, name: [u8], rival_records: [Record]) -> Bool {
+  theirs = claims_on(name, rival_records)
+  not theirs.is_empty() and claims_on(name, @records).sorted() != theirs.sorted()
+}
+
+spec fn Identity.loses_at(self, name: [u8], rival_records: [Record]) -> Bool {
+  tie_break.is_earlier_list(
+    claims_on(name, @records).sorted(),
+    claims_on(name, rival_records).sorted(),
+  )
+}
+
+spec fn claims_on(name: [u8], records: [Record]) -> [Entry] {
+  records
+    .filter(record => dns.is_same_name(record.name, name))
+    .map(record => (record.record_type, record.data))
+}
+
+// What a record in a response has to be to conflict with the device (R13).
+pub spec fn Identity.is_conflict(self, record: Record, is_live: Bool) -> Bool {
+  opaque
+  at_instance = dns.is_same_name(@instance_name, record.name)
+  at_host = dns.is_same_name(@host_name, record.name)
+  has_our_type =
+    (at_instance and record.record_type is 33 | 16) or (at_host and record.record_type == 1)
+  record.ttl > 0
+    and (at_instance or at_host)
+    and (has_our_type or not is_live)
+    and every own in @records { not dns.is_same_record(own, record) }
+}

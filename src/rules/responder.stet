@@ -1,0 +1,74 @@
+// The specification's rules for a packet that all the devices hear, in the terms that claims use.
+part of responder
+
+spec fn Responder.is_after_query(self, was: Responder, query: Query, sent: [Transmission]) -> Bool {
+  opaque
+  are_answers(sent, was.devices, query)
+    and @devices.size == was.devices.size
+    and every i, device in @devices { device.is_after_query(was.devices[i], query) }
+}
+
+spec fn Responder.is_after_response(
+  self,
+  was: Responder,
+  records: [Record],
+  sent: [Transmission],
+) -> Bool {
+  opaque
+  outgoing.are_multicasts(sent, new_probes(was.devices, @devices, records))
+    and @devices.size == was.devices.size
+    and every i, device in @devices {
+      if was.devices[i].is_in_conflict(records) {
+        device.is_after_conflict(was.devices[i], labels_at_turn(was.devices, @devices, i))
+          and device.is_probing_again()
+      } else {
+        identical(device, was.devices[i])
+      }
+    }
+}
+
+spec fn are_answers(sent: [Transmission], devices: [Device], query: Query) -> Bool {
+  outgoing.are_answers(
+    sent,
+    devices.flat_map(device => device.multicast_answers(query)),
+    devices.flat_map(device => device.unicast_answers(query)),
+  )
+}
+
+// The first probes of the devices that these records restart, if they don't have to wait.
+spec fn new_probes(was: [Device], now: [Device], records: [Record]) -> [List<u8>] {
+  range_list(0, was.size).flat_map(i => new_probe(was, now, records, i))
+}
+
+spec fn new_probe(was: [Device], now: [Device], records: [Record], i: Int) -> [List<u8>] {
+  if 0 <= i < min(was.size, now.size)
+      and was[i].is_in_conflict(records)
+      and now[i].conflict_wait_ms() == 0 {
+    [now[i].identity.probe_bytes()]
+  } else {
+    []
+  }
+}
+
+// The labels in use once the devices before this one have had their conflicts resolved.
+spec fn labels_at_turn(was: [Device], now: [Device], turn: Int) -> [Text] {
+  require 0 <= turn <= was.size, turn <= now.size
+  claim result.size == was.size
+  claim every i, label in result {
+    label == if i < turn { now[i].identity.label } else { was[i].identity.label }
+  }
+
+  (now[..turn] + was[turn..]).map(device => device.identity.label)
+}
+
+// Whether the first `count` devices have had their conflicts resolved, and the rest are untouched.
+spec fn are_resolved(was: [Device], now: [Device], records: [Record], count: Int) -> Bool {
+  was.size == now.size and every i, device in now {
+    if i < count and was[i].is_in_conflict(records) {
+      device.is_after_conflict(was[i], labels_at_turn(was, now, i))
+        and device.is_restarted(device.conflict_wait_ms())
+    } else {
+      identical(device, was[i])
+    }
+  }
+}
