@@ -60,3 +60,65 @@ test "any bytes handed to RECV get the model's reply" (bytes: List<u8>) {
   expected = if bytes.is_empty() { "ERR bad-argument" } else { plain.receive(bytes) }
   expect reply_to("RECV {codec.hex(bytes)}") == expected
 }
+
+// The rest of this file puts several responders on one network.
+
+data InFlight { sender: Size, asker: Size, packet: Transmission }
+
+fn in_flight(sent: [Transmission], sender: Size, asker: Size) -> List<InFlight> {
+  sent.map(packet => InFlight { sender, asker, packet })
+}
+
+// Delivers packets until no hub has more to say. A multicast comes back to its sender too.
+fn relay(edit hubs: List<Responder>, take queue: List<InFlight>) {
+  for _ in 0..100 {
+    if queue.is_empty() { return }
+    next = queue.remove(0)
+    for at, edit hub in hubs {
+      packet = match next.packet {
+        :multicast(to_all) => to_all
+        :unicast(to_asker) if at == next.asker => to_asker
+        :unicast(_) => continue
+      }
+
+      queue.append(in_flight(hub.receive(incoming.parse(packet.bytes)), at, next.sender))
+    }
+  }
+
+  panic("the hubs never fall silent")
+}
+
+// Packets that are sent in the same tick cross on the network.
+fn pass_time(edit hubs: List<Responder>, ms: Int) {
+  for _ in 0..ms by 50 {
+    var queue = List<InFlight>()
+    for at, edit hub in hubs { queue.append(in_flight(hub.tick(50), at, at)) }
+    relay(edit hubs, queue)
+  }
+}
+
+type Lag = Int where 0 <= it <= 2000
+
+// These differ from the first in one field each.
+const rivals: List<Text> = [
+  "ADD a probe 10.0.0.5 80",
+  "ADD a probe 10.0.0.200 80",
+  "ADD a pump 10.0.0.5 80",
+  "ADD a probe 10.0.0.5 81",
+]
+
+test "two hubs that add one id, however close in time, end up live under different labels" (
+  lag: Lag,
+) {
+  first = each(0..rivals.size)
+  second = (first + each(1..rivals.size)) % rivals.size
+  var hubs: List<Responder> = [Responder.new(), Responder.new()]
+  for at, line in [rivals[first], rivals[second]] {
+    :add(equipment) = command.parse(line) else panic("not an ADD")
+    sent = hubs[at].add(equipment)
+    relay(edit hubs, in_flight(sent, at, at))
+    pass_time(edit hubs, if at == 0 { lag } else { 5000 })
+  }
+
+  expect hubs.map(hub => describe(hub.status("a"))).sorted() == ["OK a live -", "OK a-2 live -"]
+}
