@@ -101,28 +101,33 @@ pub fn answers_to_send(multicast: [Record], unicast: [Record]) -> List<Transmiss
 }
 
 // Spreads answers over responses, each of which takes records until the next wouldn't fit (R11).
-fn batches(answers: [Record]) -> List<List<Record>> {
+fn batches(answers: [Record]) -> List<[Record]> {
   claim is_packing(result, answers)
 
-  var full = List<List<Record>>(), batch = List<Record>(), packet_size = header_size
+  var full = List<[Record]>(), first = 0, packet_size = header_size
   for at, record in answers {
-    invariant full.flat_map(each => each) + batch == answers[..at]
+    invariant 0 <= first <= at and (first < at or (at == 0 and full.is_empty()))
+
+    spec batch = answers[first..at]
+
+    invariant full.flat_map(each => each) == answers[..first]
     invariant packet_size == wire.response(batch).size
     invariant batch.size <= 1 or packet_size <= 1400
     invariant every each in full { each.size == 1 or (each.size > 1 and fits(each)) }
-    invariant if full.last() is some(last) { not fits(last + [batch[0]]) }
+    invariant every i in 1..full.size { not fits(full[i - 1] + [full[i][0]]) }
+    invariant if full.last() is some(last) { not fits(last + [answers[first]]) }
 
     size = record.name.size + record_fields_size + record.data.size
-    if not batch.is_empty() and packet_size + size > max_packet_size {
-      full.push(replace(edit batch, []))
+    if at > first and packet_size + size > max_packet_size {
+      full.push(answers[first..at])
+      first = at
       packet_size = header_size
     }
 
-    batch.push(record)
     packet_size += size
   }
 
-  if not batch.is_empty() { full.push(batch) }
+  if first < answers.size { full.push(answers[first..]) }
   full
 }
 
