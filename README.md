@@ -16,17 +16,27 @@ Then, from bash in another terminal:
 That prints `OK M:` with the first probe in hex, then `OK`, and then `OK a probing 150`.
 
 ## What's proved
-- There are never more than 64 devices, and no two share an id or a label.
-- **Tie-break (P1).** Two lists of records tie exactly when they're equal once sorted, and ours loses exactly when it's the earlier. One side loses exactly when the other wins. Choosing the records to compare, and backing off afterward, are only tested.
-- **Suppression (P2).** Of the selected records, exactly those that the asker doesn't know with at least half their TTL remain, in their order. That includes R7's test for the same record, on expanded names. Selecting the records, and sending them, are only tested.
-- **Renaming (P3).** The search for a number ends, and finds the least greater one whose label isn't in use. That a device passes it the last number it had is only tested.
-- A device that's probing adds no answer to a reply. When a device goes live is only tested.
+These hold for every command and packet as the server has read it. Reading them correctly is only tested, apart from the responder's own packets.
+
+- **Labels (P3).** There are never more than 64 devices, and no two share an id or a label. A renamed device takes the least number above its last whose label is free at its turn, and the search for it ends. ADD is refused exactly for a duplicate or a full table, and REMOVE for an unknown id.
+- **Probing.** A device is live only if it has sent three probes under its present label since it last restarted, and waited 250 ms after each. Only then does it answer or say goodbye, and a live device that's removed always says goodbye. ADD and TICK send exactly the probes and announcements that are due, in order of addition (R2, R3).
+- **Tie-break (P1).** Two lists of records tie exactly when they're equal once sorted, and ours loses exactly when it's the earlier. When two probing devices with one label and different records read each other's probes, exactly one restarts, due in a second. With the same records, neither does.
+- **Answers (P2).** The reply to a query has exactly the records that it asks for and doesn't know with half their TTL, less those that R10 holds back, each by the route that R10 gives. That limit is stated on what was really multicast, so no query gets a record multicast again within 250 ms.
+- **Conflicts.** A response restarts exactly the devices that it conflicts with (R13), and renames those that were probing, with R14's wait. A device's own records never conflict with it.
+- **Packets (P5).** Every packet sent is well formed and at most 1400 bytes, and has the bytes that R1, R4 and R15 give. Answers keep their order, and a response is closed only when the next record wouldn't fit (R11).
+- **Refusals and time.** A refused command commits no change. That a line which is too long never runs is only tested. Only a TICK moves the devices' clock, and by just its number. No other command shortens a wait, except by a restart.
+- **No crash (P4).** Reading any line or packet ends without a panic, and so does acting on a packet. The other commands don't panic either. The exception is a device's count of conflicts and its rename number, which are checked at run time, and would overflow near 2^63.
+
+The claims on probes and multicasts read a history that only proofs have (src/history.stet). They speak of the packets in each reply, and can't tell whether the hub transmits them. No proof covers running out of memory.
 
 ## What's only tested
-- Reading commands and packets, the bytes that are sent, the timing of steps, the limit on multicasts and what counts as a conflict have example tests, including the spec's.
-- Generated sessions, with damaged packets among them, get the same replies as a plain model in src/model.tests (P6). In those sessions a refused command changes nothing (P4), and every packet sent is well formed and at most 1400 bytes (P5).
-- src/main.tests covers line endings, long lines and clients that act at once. test/run.stet runs the built server with 64 devices, 9000-byte packets and 500 clients.
+- **Reading commands.** A plain reader in src/model_lines.tests agrees on every one-byte edit of some valid lines, on up to five good, bad or empty fields, and on arbitrary bytes.
+- **Reading other hosts' packets,** with their pointers, classes and flags, and refusing malformed ones (R5, R6). There are examples, and a plain reader refuses the same damaged and arbitrary bytes.
+- **Joining the parts.** That each command calls its own rule and replies with what that returns, and all that STATUS says. Generated sessions, with damaged packets and damaged lines among them, get the same replies as a plain model in src/model.tests (P6). They check P4 and P5 again too.
+- Two hubs that add one id both end up live, under different labels (src/talk.tests).
+- test/startup.sh checks the server's first line, its exit codes and both signals.
+- src/main.tests covers the spec's examples, line endings, lines that are too long and clients that act at once. test/run.stet runs the built server with 64 devices, 9000-byte packets and 500 clients.
 - Real time closes no connection and moves no device. In src/main.tests, hubs pause for up to a simulated decade before a line, within one or without reading. They still get every reply, other clients are served, and SIGTERM stops the server.
 - A hub that has finished sending keeps its connection until it has its replies (test/half_closed.stet). slow/stalls.stet stalls hubs on the built server for seven real minutes, so the gate leaves it out. Run it by `PROGRAM=$PWD/tmp/main PORT=5300 stet run slow/stalls.stet`.
 
-Overflow and indexes that aren't proved safe are checked at run time. A failed check in a command would close that one connection, and leave the devices as they were.
+Outside the code that's proved not to crash, overflow and indexes are checked at run time. A failed check in a command would close that one connection. A change that it interrupts is dropped.
