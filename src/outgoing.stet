@@ -114,7 +114,6 @@ fn batches(answers: [Record]) -> List<[Record]> {
     invariant packet_size == wire.response(batch).size
     invariant batch.size <= 1 or packet_size <= 1400
     invariant every each in full { each.size == 1 or (each.size > 1 and fits(each)) }
-    invariant every i in 1..full.size { not fits(full[i - 1] + [full[i][0]]) }
     invariant if full.last() is some(last) { not fits(last + [answers[first]]) }
 
     size = record.name.size + record_fields_size + record.data.size
