@@ -37,6 +37,7 @@ The claims on probes and multicasts read a history that only proofs have (src/hi
 - test/startup.sh checks the server's first line, its exit codes and both signals.
 - src/main.tests covers the spec's examples, line endings, lines that are too long and clients that act at once. test/run.stet runs the built server with 64 devices, 9000-byte packets and 500 clients.
 - Real time closes no connection and moves no device. In src/main.tests, hubs pause for up to a simulated decade before a line, within one or without reading. They still get every reply, other clients are served, and SIGTERM stops the server.
+- When a hub disconnects without reading, each finished line that reached the server runs once, and an unfinished one doesn't (test/hang_up.stet).
 - A hub that has finished sending keeps its connection until it has its replies (test/half_closed.stet). slow/stalls.stet stalls hubs on the built server for seven real minutes, so the gate leaves it out. Run it by `PROGRAM=$PWD/tmp/main PORT=5300 stet run slow/stalls.stet`.
 
 Outside the code that's proved not to crash, overflow and indexes are checked at run time. A failed check in a command would close that one connection. A change that it interrupts is dropped.

@@ -1,4 +1,5 @@
 // Handles one connection: it reads each line, runs its command, and sends the reply.
+import net
 import shared_state { SharedState }
 import tasks
 import server/listener
@@ -10,6 +11,7 @@ import ./refusal { Refusal }
 import ./responder { Responder }
 
 const max_line_size = 18_005
+const reply_batch_size = 64 << 10
 
 // Each command runs on a draft, so one that fails or panics leaves the state as it was.
 pub shared port Shared = SharedState<Responder>
@@ -24,31 +26,51 @@ pub const options: listener.Options = listener.Options {
   write_timeout: forever,
 }
 
+// A hub that's gone may have left finished lines, so this goes on until there's no more to read.
 pub fn handle_connection(edit connection: listener.Connection) {
-  answer_lines(edit connection) catch :closed {
-    deliver_last_replies(edit connection)
-    fail listener.EndReason.closed
+  var is_hub_gone = false
+  loop {
+    connection.mark_idle()  // A shutdown doesn't wait for a connection that is between requests.
+    replies = answer_batch(edit connection) catch :closed {
+      if not is_hub_gone { deliver_last_replies(connection.socket) }
+      fail listener.EndReason.closed
+    }
+
+    if not is_hub_gone { is_hub_gone = not send_replies(connection.socket, replies) }
   }
 }
 
-fn answer_lines(edit connection: listener.Connection) {
-  loop {
-    connection.mark_idle()  // A shutdown doesn't wait for a connection that is between requests.
-    line = connection.read_line(max_line_size) catch :too_long {
-      connection.skip_line()
-      connection.send("ERR too-long\n")
-      continue
-    }
+// Waits for one line, and also answers those that came with it, so that they can share a write.
+fn answer_batch(edit connection: listener.Connection) -> Text {
+  var replies = answer_line(edit connection)
+  while replies.size < reply_batch_size and connection.buffered().has('\n') {
+    replies.add(answer_line(edit connection))
+  }
 
-    connection.send("{reply_to(line)}\n")
+  replies
+}
+
+fn answer_line(edit connection: listener.Connection) -> Text {
+  line = connection.read_line(max_line_size) catch :too_long {
+    connection.skip_line()
+    return "ERR too-long\n"
+  }
+
+  "{reply_to(line)}\n"
+}
+
+// Returns false if the hub is gone. `Connection.send` won't do, since after it fails, so do reads.
+fn send_replies(socket: net.ConnId, replies: Str) -> Bool {
+  match tasks.idle_write_timeout(options.write_timeout, () => Net.write(socket, replies)) {
+    :sent => true
+    :closed | :malformed => false
+    :timed_out | :canceled => fail listener.EndReason.aborted
   }
 }
 
 // A hub that has finished sending may still be reading. The kernel drops a closed socket's unsent
 // data after some minutes, so this waits until the hub has it all or is gone, or the server stops.
-fn deliver_last_replies(edit connection: listener.Connection) {
-  connection.flush()
-  socket = connection.socket
+fn deliver_last_replies(socket: net.ConnId) {
   if Net.unacked_bytes(socket) == 0 { return }
 
   Net.shutdown(socket)  // The hub sees the end right after its last reply.
