@@ -106,7 +106,7 @@ pub data Status { label: Text, is_live: Bool, wait_ms: Int? }
 
 pub fn Device.new(equipment: Equipment) -> Device {
   claim result.equipment == equipment and result.identity.label == equipment.id
-  claim result.history == History {} and result.is_restarted(0)
+  claim result.history == History {} and result.is_restarted(0) and result.has_counted_no_conflict()
 
   Device { equipment, identity: Frozen.of(Identity.new(equipment, equipment.id)) }
 }

@@ -46,7 +46,8 @@ pub fn Responder.add(edit self, equipment: Equipment) -> List<Transmission> fail
       and identical(@devices, old @devices + [added])
       and added.equipment == equipment
       and added.identity.label == equipment.id
-      and added.history.probes.size == 1
+      and added.has_just_begun_probing()
+      and added.has_counted_no_conflict()
       and outgoing.are_multicasts(result, [added.identity.probe_bytes()])
   }
 

@@ -128,6 +128,8 @@ pub spec fn Device.is_after_conflict(self, was: Device, labels_in_use: [Text]) -
     }
 }
 
+pub spec fn Device.has_counted_no_conflict(self) -> Bool { @conflict_count == 0 }
+
 pub spec fn Device.conflict_wait_ms(self) -> Int {
   if @conflict_count >= 15 { 5000 } else { 0 }
 }
@@ -135,5 +137,9 @@ pub spec fn Device.conflict_wait_ms(self) -> Int {
 // Whether the device has just restarted for a conflict, and has sent its first probe if it's due.
 pub spec fn Device.is_probing_again(self) -> Bool {
   if @conflict_wait_ms() > 0 { return @is_restarted(@conflict_wait_ms()) }
+  @has_just_begun_probing()
+}
+
+pub spec fn Device.has_just_begun_probing(self) -> Bool {
   not @is_live() and @history.probes.size == 1 and @pending?.wait_ms == 250
 }
