@@ -239,13 +239,16 @@ pub fn Device.resolve_conflict(edit self, labels_in_use: [Text]) {
   claim (old self).is_live() or not labels_in_use.has(@identity.label)
 
   is_renamed = not @is_live()
-  @conflict_count += 1
+  @conflict_count = one_more_conflict(@conflict_count)
   @restart(if @conflict_count >= many_conflicts { many_conflicts_wait_ms } else { 0 })
   if is_renamed {
     @label_number = rename.next_number(@equipment.id, @label_number, labels_in_use)
     @identity = Frozen.of(Identity.new(@equipment, rename.numbered(@equipment.id, @label_number)))
   }
 }
+
+// This stands alone so that the claim against panics can leave out just its overflow.
+pub fn one_more_conflict(count: Int) -> Int { count + 1 }
 
 fn Device.restart(edit self, wait_ms: Int) {
   @pending = Pending { step: :first_probe, wait_ms }

@@ -85,7 +85,7 @@ pub fn Responder.remove(edit self, id: Id) -> List<Transmission> fails Refusal {
 // Only a response can make a step due, so only that has to run them.
 pub fn Responder.receive(edit self, packet: Packet) -> List<Transmission> {
   // These two functions count conflicts, and would overflow after 2^63 of them.
-  claim never panics except [Device.resolve_conflict, rename.next_number]
+  claim never panics except [device.one_more_conflict, rename.next_number]
   claim terminates
   claim match packet {
     :query(query) => @is_after_query(old self, query, result)

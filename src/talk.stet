@@ -114,6 +114,8 @@ fn transmit(packets: [Transmission]) -> Text {
 }
 
 fn describe(status: Status) -> Text {
+  claim never panics
+
   state = if status.is_live { "live" } else { "probing" }
   wait = status.wait_ms.map(ms => "{ms}") else "-"
   "OK {status.label} {state} {wait}"
