@@ -2,6 +2,7 @@
 
 ## Open questions
 - **With no room left, may a newcomer take the place of a hub that's slow over a later line?** Here it may not, since real time never closes a connection. So silent hubs can fill the server until they disconnect.
+- **Should a hub be able to send megabytes before it reads any reply?** Here the server stops reading once the network's buffers are full of replies, so each then waits for the other for good. Reading on would take memory without limit, or a limit that the spec doesn't give.
 
 ## Rules that must always hold
 1. No two of my devices ever go by the same label, and a renamed one takes the first free number.

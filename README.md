@@ -24,15 +24,15 @@ These hold for every command and packet as the server has read it. Reading them 
 - **Answers (P2).** The reply to a query has exactly the records that it asks for and doesn't know with half their TTL, less those that R10 holds back, each by the route that R10 gives. That limit is stated on what was really multicast, so no query gets a record multicast again within 250 ms.
 - **Conflicts.** A response restarts exactly the devices that it conflicts with (R13), and renames those that were probing, with R14's wait. A device's own records never conflict with it.
 - **Packets (P5).** Every packet sent is well formed and at most 1400 bytes, and has the bytes that R1, R4 and R15 give. Answers keep their order, and a response is closed only when the next record wouldn't fit (R11).
-- **Refusals and time.** A refused command commits no change. That a line which is too long never runs is only tested. Only a TICK moves the devices' clock, and by just its number. No other command shortens a wait, except by a restart.
-- **No crash (P4).** Reading any line or packet ends without a panic, and so does acting on a packet. The other commands don't panic either. The exception is a device's count of conflicts and its rename number, which are checked at run time, and would overflow near 2^63.
+- **Refusals and time.** A refused command commits no change. Only a TICK moves the devices' clock, and no other command shortens a wait, except by a restart. It's only tested that a TICK's time passes exactly once, and that a line which is too long never runs.
+- **No crash (P4).** Reading any line or packet ends without a panic, and so does acting on a packet. The other commands don't panic either. The exceptions are counting a conflict and finding the next rename number. Those numbers are checked at run time, and would overflow near 2^63.
 
 The claims on probes and multicasts read a history that only proofs have (src/history.stet). They speak of the packets in each reply, and can't tell whether the hub transmits them. No proof covers running out of memory.
 
 ## What's only tested
 - **Reading commands.** A plain reader in src/model_lines.tests agrees on every one-byte edit of some valid lines, on up to five good, bad or empty fields, and on arbitrary bytes.
 - **Reading other hosts' packets,** with their pointers, classes and flags, and refusing malformed ones (R5, R6). There are examples, and a plain reader refuses the same damaged and arbitrary bytes.
-- **Joining the parts.** That each command calls its own rule and replies with what that returns, and all that STATUS says. Generated sessions, with damaged packets and damaged lines among them, get the same replies as a plain model in src/model.tests (P6). They check P4 and P5 again too.
+- **Joining the parts.** That each line runs once, calls its own rule and replies with what that returns, and all that STATUS says. Generated sessions, with damaged packets and damaged lines among them, get the same replies as a plain model in src/model.tests (P6). They check P4 and P5 again too.
 - Two hubs that add one id both end up live, under different labels (src/talk.tests).
 - test/startup.sh checks the server's first line, its exit codes and both signals.
 - src/main.tests covers the spec's examples, line endings, lines that are too long and clients that act at once. test/run.stet runs the built server with 64 devices, 9000-byte packets and 500 clients.
