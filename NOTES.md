@@ -1,8 +1,7 @@
 # Notes
 
 ## Open questions
-- **With no room left, may a newcomer take the place of a hub that's slow over a later line?** Here it may not, since real time never closes a connection. So silent hubs can fill the server until they disconnect.
-- **Should a hub be able to send megabytes before it reads any reply?** Here the server stops reading once the network's buffers are full of replies, so each then waits for the other for good. Reading on would take memory without limit, or a limit that the spec doesn't give.
+None.
 
 ## Rules that must always hold
 1. No two of my devices ever go by the same label, and a renamed one takes the first free number.
@@ -20,6 +19,6 @@
 - A live device's conflict counts toward R14's 15, and a lost tie-break doesn't.
 - A hub that shuts down its sending side still gets the replies to all its finished lines, however slowly it reads.
 - If a hub disconnects without reading its replies, each finished line that reached the server still runs. The hub's own system may drop lines that it hadn't sent yet, so only a reply shows that a line ran.
-- While a hub leaves the network's buffers full of unread replies, its later lines wait to run until it reads.
-- Only the machine's memory and open files limit connections. When those run out, a new client may take the place of one that hasn't finished its first line, or else is closed with no reply.
+- While a hub leaves the network's buffers full of unread replies, its later lines wait to run until it reads. One that writes megabytes before it reads can block for good.
+- Only the machine's memory and open files limit connections. When those run out, a new client may take the place of one that hasn't finished its first line, or else is closed with no reply. So silent hubs can fill the server until they disconnect.
 - The server prints `listening on 127.0.0.1:PORT` when it's ready, and stops on SIGTERM or SIGINT, after about 2 s if a hub is within a line or has replies to read. It exits with 2 if PORT is missing or invalid, and with 1 if it can't listen.
