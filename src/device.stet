@@ -24,6 +24,7 @@ const many_conflicts_wait_ms = 5000
 // How soon a record may be multicast again (R10).
 const repeat_gap_ms = 1000
 const defense_gap_ms = 250  // when the query has an authority record
+const never_multicast: [Int; 6] = [repeat_gap_ms; 6]
 
 // How far one TICK moves the clock, in milliseconds.
 pub type Elapsed = Int where 0 <= it <= 86_400_000
@@ -38,9 +39,8 @@ pub type Device {
   label_number: Int = 1,    // The n of its label id-n, or 1 if it hasn't been renamed.
   conflict_count: Int = 0,  // Counted since it was added or last went live.
 
-  // How long ago each record was last multicast, counted only as far as the longest gap. A device
-  // announces every record as it goes live, so no history from before that is ever read.
-  multicast_ages_ms: [Int; 4] = [repeat_gap_ms; 4],
+  // How long ago each record was last multicast, counted only as far as the longest gap.
+  multicast_ages_ms: [Int; 6] = never_multicast,
 
   pub readonly history: ProofOnly<History> = proof_only(History {}),
 }
@@ -64,15 +64,15 @@ pub type Device {
   // The ages agree with what was really multicast.
   claim every age in @multicast_ages_ms { 0 <= age <= 1000 }
   claim every sent in @history.multicasts { sent.at <= @history.now }
-  claim if @is_live() {
-    every i in 0..4 {
-      @history.gives_age(@identity.records[i], @multicast_ages_ms[i])
-    }
+  claim every i in 0..6 {
+    @history.gives_age(@identity.records[i], @multicast_ages_ms[i])
   }
 
   // The history gains only what a step or an answer sends, and only the time that a TICK passes.
+  // Only a rename clears its multicasts.
   claim every method except [run_due_step, answer] {
-    @history.multicasts == old @history.multicasts
+    @history.multicasts
+      == if @label_number == old @label_number { old @history.multicasts } else { [] }
   }
   claim every method except [run_due_step] { @history.probes.is_prefix_of(old @history.probes) }
   claim every method except [pass_time] { @history.now == old @history.now }
@@ -147,8 +147,8 @@ pub fn Device.run_due_step(edit self) -> Datagram? {
       packet
     }
     :first_announcement | :second_announcement => {
-      @multicast_ages_ms = [0; 4]
-      @history = proof_only(@history.after_multicast(@identity.records))
+      for at in 0..@identity.announced_records().size { @multicast_ages_ms[at] = 0 }
+      @history = proof_only(@history.after_multicast(@identity.announced_records()))
       @identity.announcement()
     }
   }
@@ -187,7 +187,9 @@ pub fn Device.answer(edit self, query: Query, edit answers: Answers) {
 
   if not @is_live() { return }
   gap_ms = if query.authority.is_empty() { repeat_gap_ms } else { defense_gap_ms }
-  selected = @identity.records.filter(record => query.questions.any(asked => asked.selects(record)))
+  selected = @identity.records.filter(
+    record => query.questions.any(asked => @identity.selects(asked, record))
+  )
   remaining = suppression.unsuppressed(selected, query.known_answers)
   prove every record in @identity.records { remaining.has(record) == @owes(record, query) }
   for at, record in @identity.records {
@@ -198,7 +200,7 @@ pub fn Device.answer(edit self, query: Query, edit answers: Answers) {
     invariant answers.multicast
       == old answers.multicast + done.filter(own => (old self).multicasts(own, query))
     invariant identical(self, Device { ..old self, multicast_ages_ms: @multicast_ages_ms })
-    invariant every i in 0..4 {
+    invariant every i in 0..6 {
       @multicast_ages_ms[i]
         == if i < at and (old self).multicasts(@identity.records[i], query) {
           0
@@ -209,7 +211,7 @@ pub fn Device.answer(edit self, query: Query, edit answers: Answers) {
 
     if not remaining.has(record) { continue }
     edit age = @multicast_ages_ms[at]
-    if query.questions.all(asked => asked.wants_unicast or not asked.selects(record)) {
+    if query.questions.all(asked => asked.wants_unicast or not @identity.selects(asked, record)) {
       answers.unicast.push(record)
     } else if age >= gap_ms {
       age = 0
@@ -244,6 +246,8 @@ pub fn Device.resolve_conflict(edit self, labels_in_use: [Text]) {
   if is_renamed {
     @label_number = rename.next_number(@equipment.id, @label_number, labels_in_use)
     @identity = Frozen.of(Identity.new(@equipment, rename.numbered(@equipment.id, @label_number)))
+    @multicast_ages_ms = never_multicast
+    @history = proof_only(@history.after_rename())
   }
 }
 

@@ -7,6 +7,7 @@ pub const type_a: u16 = 1
 pub const type_ptr: u16 = 12
 pub const type_txt: u16 = 16
 pub const type_srv: u16 = 33
+pub const type_nsec: u16 = 47
 pub const type_any: u16 = 255
 
 pub const class_internet: u16 = 1

@@ -8,7 +8,7 @@ pub spec data Multicast { at: Int, record: Record }
 pub spec data History {
   now: Int = 0,
   probes: List<Probe> = [],          // since it was added or last restarted
-  multicasts: List<Multicast> = [],  // in announcements and answers
+  multicasts: List<Multicast> = [],  // in announcements and replies, under the present label
 }
 
 pub spec fn History.after_time(self, elapsed: Int) -> History {
@@ -27,6 +27,7 @@ pub spec fn History.after_multicast(self, records: [Record]) -> History {
 }
 
 pub spec fn History.after_restart(self) -> History { History { ..self, probes: [] } }
+pub spec fn History.after_rename(self) -> History { History { ..self, multicasts: [] } }
 
 // Whether each probe was this packet, and each gives a rival 250 ms to object before the next one
 // or before the time `until`.

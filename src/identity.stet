@@ -1,4 +1,4 @@
-// The names and records that a device has under one label (R1), and the packets that carry them.
+// The names and records that a device has under one label (R1, R17), and their packets.
 part rules/identity, proofs/identity
 
 import ./dns { Name, Question, Record }
@@ -13,11 +13,15 @@ const domain_name = dns.name_of("local")
 const long_ttl: u32 = 4500
 const short_ttl: u32 = 120
 
+// An NSEC's data ends in a bitmap of the types that its name has.
+const srv_and_txt_bitmap: List<u8> = [0x00, 0x05, 0x00, 0x00, 0x80, 0x00, 0x40]
+const address_bitmap: List<u8> = [0x00, 0x01, 0x40]
+
 pub type Identity {
   pub readonly label: Text,
   pub readonly instance_name: Name,
   pub readonly host_name: Name,
-  pub readonly records: [Record; 4],  // PTR, SRV, TXT and A, in that order
+  pub readonly records: [Record; 6],  // PTR, SRV, TXT, A, the instance's NSEC and the host's
 }
   claim 1 <= @label.size <= 63
   claim @instance_name == [u8(@label.size)] + @label + tank_tcp_local()
@@ -28,6 +32,10 @@ pub type Identity {
     and @records[1].data[6..] == @host_name
   claim is_row(@records[2], 16, @instance_name, 4500) and @records[2].data.size <= 11
   claim is_row(@records[3], 1, @host_name, 120) and @records[3].data.size == 4
+  claim is_row(@records[4], 47, @instance_name, 120)
+    and @records[4].data == @instance_name + [0x00, 0x05, 0x00, 0x00, 0x80, 0x00, 0x40]
+  claim is_row(@records[5], 47, @host_name, 120)
+    and @records[5].data == @host_name + [0x00, 0x01, 0x40]
   claim every record in @records { wire.is_record(record) and wire.record_size(record) <= 200 }
 
 pub fn Identity.new(equipment: Equipment, label: Str) -> Identity {
@@ -48,16 +56,25 @@ pub fn Identity.new(equipment: Equipment, label: Str) -> Identity {
       ttl: short_ttl,
       data: copy equipment.address[..],
     },
+    nsec(instance_name, srv_and_txt_bitmap),
+    nsec(host_name, address_bitmap),
   ]
   Identity { label, instance_name, host_name, records }
 }
 
-// The records at the device's own two names. The PTR's name is shared by every device.
-fn Identity.unique_records(self) -> [Record] { @records[1..] }
+fn nsec(name: Name, bitmap: [u8]) -> Record {
+  Record { name, record_type: dns.type_nsec, ttl: short_ttl, data: name + bitmap }
+}
+
+// R1's four records, without the NSECs.
+pub fn Identity.announced_records(self) -> [Record] { @records[..4] }
+
+// Those at the device's own two names. The PTR's name is shared by every device.
+fn Identity.unique_records(self) -> [Record] { @records[1..4] }
 
 pub fn Identity.probe(self) -> Datagram {
   claim result.bytes == @probe_bytes()
-  claim wire.has_probe(result.bytes, @questions(), @records[1..])
+  claim wire.has_probe(result.bytes, @questions(), @records[1..4])
 
   questions = [
     Question { name: @instance_name, record_type: dns.type_any, wants_unicast: true },
@@ -67,15 +84,24 @@ pub fn Identity.probe(self) -> Datagram {
 }
 
 pub fn Identity.announcement(self) -> Datagram {
-  claim result.bytes == wire.response(@records)
+  claim result.bytes == wire.response(@records[..4])
 
-  outgoing.response(@records)
+  outgoing.response(@announced_records())
 }
 
 pub fn Identity.goodbye(self) -> Datagram {
   claim result.bytes == @goodbye_bytes()
 
-  outgoing.response(@records.map(record => Record { ..record, ttl: 0 }))
+  outgoing.response(@announced_records().map(record => Record { ..record, ttl: 0 }))
+}
+
+// Whether a question selects this record of the device's (R8). An NSEC answers the questions at its
+// name that no other record does.
+pub fn Identity.selects(self, asked: Question, record: Record) -> Bool {
+  claim if @records.has(record) { result == @is_selected(record, asked) }
+
+  if record.record_type != dns.type_nsec { return asked.selects(record) }
+  dns.names_match(asked.name, record.name) and not @unique_records().any(own => asked.selects(own))
 }
 
 // Compares our records with a rival's, at the first name of ours where they differ (R12).
@@ -91,7 +117,8 @@ fn Identity.contest_name(self, name: [u8], rival_records: [Record]) -> Outcome {
   claim (result is :lose) == @loses_at(name, rival_records)
 
   theirs = entries_at(name, rival_records)
-  if theirs.is_empty() { :tie } else { tie_break.decide(entries_at(name, @records), theirs) }
+  if theirs.is_empty() { return :tie }
+  tie_break.decide(entries_at(name, @announced_records()), theirs)
 }
 
 fn entries_at(name: [u8], records: [Record]) -> List<Entry> {
@@ -123,14 +150,13 @@ pub proof fn exactly_one_loses(a: Identity, b: Identity) {
 pub fn Identity.conflicts_with(self, record: Record, is_live: Bool) -> Bool {
   claim result == @is_conflict(record, is_live)
 
-  // A device that hears its own announcement doesn't give up its name.
+  // A device that hears its own announcement or answers doesn't give up its name.
   claim if @records.has(record) { not result }
 
-  ours = @unique_records()
   record.ttl > 0
-    and ours.any(
+    and @unique_records().any(
       own => (not is_live or own.record_type == record.record_type)
         and dns.names_match(own.name, record.name)
     )
-    and not ours.any(own => own.matches(record))
+    and not @records.any(own => own.matches(record))
 }

@@ -1,4 +1,4 @@
-// A slow, plain model of R1 to R15. It's written from the spec, and shares nothing with the
+// A slow, plain model of R1 to R18. It's written from the spec, and shares nothing with the
 // program.
 import codec
 import ./model_lines
@@ -14,7 +14,7 @@ pub data Device {
   step: Int = 1,  // This is 6 when no step remains.
   number: Int = 1,
   conflicts: Int = 0,
-  multicast_at: Map<Int, Int> = Map(),  // by type
+  multicast_at: Map<(Labels, Int), Int> = Map(),  // by name and type
 }
 
 pub data Model { clock: Int = 0, devices: List<Device> = [] }
@@ -44,6 +44,22 @@ pub fn Device.records(self) -> List<Entry> {
     },
     Entry { name: @host(), kind: 1, class: 1, ttl: 120, bytes: copy @address[..] },
   ]
+}
+
+fn nsec(name: Labels, hex: Str) -> Entry {
+  bitmap = codec.from_hex(hex) else panic("bad hex")
+  Entry { name, kind: 47, class: 1, ttl: 120, bytes: model_packets.expanded(name) + bitmap }
+}
+
+pub fn Device.records_and_nsecs(self) -> List<Entry> {
+  @records() + [nsec(@instance(), "00050000800040"), nsec(@host(), "000140")]
+}
+
+fn Device.selects(self, asked: Entry, record: Entry) -> Bool {
+  if not same_name(asked.name, record.name) { return false }
+  if record.kind != 47 { return [record.kind, 255].has(asked.kind) }
+  asked.kind != 255
+    and not @records().any(own => own.name == record.name and own.kind == asked.kind)
 }
 
 fn Device.probe(self) -> Message {
@@ -139,7 +155,7 @@ fn Model.run_steps(edit self) -> Text {
       fields += field("M", device.probe())
     } else {
       fields += field("M", response(device.records()))
-      for record in device.records() { device.multicast_at[record.kind] = @clock }
+      for record in device.records() { device.multicast_at[(record.name, record.kind)] = @clock }
     }
 
     if device.step == 4 { device.conflicts = 0 }
@@ -154,10 +170,8 @@ fn Model.answers(edit self, questions: [Entry], known: [Entry], gap: Int) -> Tex
   var multicast = List<Entry>(), unicast = List<Entry>()
   for edit device in @devices {
     if not device.is_live() { continue }
-    for record in device.records() {
-      askers = questions.filter(
-        asked => [record.kind, 255].has(asked.kind) and same_name(asked.name, record.name)
-      )
+    for record in device.records_and_nsecs() {
+      askers = questions.filter(asked => device.selects(asked, record))
       if askers.is_empty() { continue }
       if known.any(other => same_record(other, record) and other.ttl >= record.ttl / 2) { continue }
       if askers.all(asked => asked.class >= 0x8000) {
@@ -165,8 +179,9 @@ fn Model.answers(edit self, questions: [Entry], known: [Entry], gap: Int) -> Tex
         continue
       }
 
-      if device.multicast_at.get(record.kind) is some(last) and @clock - last < gap { continue }
-      device.multicast_at[record.kind] = @clock
+      key = (record.name, record.kind)
+      if device.multicast_at.get(key) is some(last) and @clock - last < gap { continue }
+      device.multicast_at[key] = @clock
       multicast.push(record)
     }
   }
@@ -205,7 +220,7 @@ fn Device.conflicts_with(self, record: Entry) -> Bool {
     return false
   }
 
-  if record.ttl == 0 or @records().any(own => same_record(own, record)) { return false }
+  if record.ttl == 0 or @records_and_nsecs().any(own => same_record(own, record)) { return false }
   not @is_live()
     or @records().any(own => own.kind == record.kind and same_name(own.name, record.name))
 }

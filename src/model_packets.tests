@@ -28,7 +28,7 @@ pub fn Entry.expanded_data(self) -> List<u8> {
   @bytes + expanded(target)
 }
 
-fn expanded(name: Labels) -> List<u8> {
+pub fn expanded(name: Labels) -> List<u8> {
   name.flat_map(label => concat([[u8(label.size)], label])) + [0]
 }
 

@@ -63,6 +63,8 @@ fn ptr_of(id: Id) -> Record { identity_of(id).records[0] }
 fn srv_of(id: Id) -> Record { identity_of(id).records[1] }
 fn txt_of(id: Id) -> Record { identity_of(id).records[2] }
 fn address_of(id: Id) -> Record { identity_of(id).records[3] }
+fn instance_nsec_of(id: Id) -> Record { identity_of(id).records[4] }
+fn host_nsec_of(id: Id) -> Record { identity_of(id).records[5] }
 
 fn multicast(records: [Record]) -> Transmission { :multicast(outgoing.response(records)) }
 fn unicast(records: [Record]) -> Transmission { :unicast(outgoing.response(records)) }
@@ -94,7 +96,8 @@ test "each record is answered once, by device and then by type, whatever the que
   expect responder.ask(names.map(name => question(name)))
     == [multicast([ptr_of("z"), ptr_of("a"), srv_of("a"), txt_of("a"), address_of("a")])]
   expect responder.ask([question("z._tank._tcp.local", 16)]) == [multicast([txt_of("z")])]
-  expect responder.ask([question("z.local", 28), question("local")]).is_empty()
+  expect responder.ask([question("z.local", 28), question("local")])
+    == [multicast([host_nsec_of("z")])]
 }
 
 test "a record goes by unicast only if every question for it asks that" {
@@ -238,4 +241,79 @@ test "a lost tie-break replaces the wait of five seconds with one of a second" {
   expect responder.ask([], authority: [rival_address("a-15")]).is_empty()
   expect responder.status("a") == probing("a-15", 1000)
   expect responder.tick(1000) == [probe_of("a-15")]
+}
+
+test "a question for a type that a live device's name lacks gets that name's NSEC" {
+  record_type: u16 = each(0, 1, 12, 16, 28, 33, 47, 255, 256, 0xffff)
+  var responder = with_settled(["a"])
+  _ = responder.add(pump("probing"))
+  at_host = if record_type is 1 | 255 { address_of("a") } else { host_nsec_of("a") }
+  at_instance: List<Record> = match record_type {
+    16 => [txt_of("a")]
+    33 => [srv_of("a")]
+    255 => [srv_of("a"), txt_of("a")]
+    else => [instance_nsec_of("a")]
+  }
+
+  expect responder.ask([question("A.local", record_type, true)]) == [unicast([at_host])]
+  expect responder.ask([question("A._tank._tcp.local", record_type, true)])
+    == [unicast(at_instance)]
+  expect responder.ask([question("probing.local", record_type), question("b.local", record_type)])
+    .is_empty()
+  expect responder.ask([question("_tank._tcp.local", record_type)]).is_empty()
+    == (record_type is not 12 | 255)
+}
+
+const no_ipv6: List<Question> = [question("a.local", 28), question("a._tank._tcp.local", 28)]
+
+test "each NSEC has its own multicast history, which announcements leave alone" {
+  var responder = with_live(["a"])
+  expect responder.ask(no_ipv6[..1]) == [multicast([host_nsec_of("a")])]
+  _ = responder.tick(999)
+  expect responder.ask(no_ipv6) == [multicast([instance_nsec_of("a")])]
+  expect responder.tick(1) == [announcement_of("a")]
+  expect responder.ask(no_ipv6) == [multicast([host_nsec_of("a")])]
+}
+
+test "a restart keeps an NSEC's multicast history, and a rename clears it" {
+  is_renamed = each(false, true)
+  var responder = with_settled(["a"])
+  expect responder.ask(no_ipv6) == [multicast([instance_nsec_of("a"), host_nsec_of("a")])]
+  _ = responder.hear([rival_address("a")])
+  if is_renamed { _ = responder.hear([rival_address("a")]) }
+  for _ in 0..3 { _ = responder.tick(250) }
+  if is_renamed {
+    expect responder.ask([question("a-2.local", 28)]) == [multicast([host_nsec_of("a-2")])]
+  } else {
+    expect responder.status("a") == live("a", 1000)
+    expect responder.ask(no_ipv6).is_empty()
+    _ = responder.tick(250)
+    expect responder.ask(no_ipv6) == [multicast([instance_nsec_of("a"), host_nsec_of("a")])]
+  }
+}
+
+// The same NSEC to a reader who took its data for a name, but not byte for byte.
+fn in_capitals(nsec: Record) -> Record { with_data(nsec, nsec.data.upper_ascii()) }
+
+test "an NSEC is known only with half its TTL and the same bytes" {
+  var responder = with_settled(["a"])
+  nsec = host_nsec_of("a")
+  expect responder.ask(no_ipv6[..1], [Record { ..nsec, ttl: 60 }]).is_empty()
+  expect responder.ask(no_ipv6[..1], [Record { ..nsec, ttl: 59 }, in_capitals(nsec)])
+    == [multicast([nsec])]
+}
+
+test "an NSEC conflicts only with a probing device, and only if it isn't that device's own" {
+  nsec = each(instance_nsec_of("a"), host_nsec_of("a"))
+  var responder = with_settled(["a"])
+  expect responder.hear([nsec, in_capitals(nsec)]).is_empty()
+  expect responder.hear([rival_address("a")]) == [probe_of("a")]
+  expect responder.hear([nsec, Record { ..nsec, name: nsec.name.upper_ascii() }]).is_empty()
+  expect responder.hear([in_capitals(nsec)]) == [probe_of("a-2")]
+}
+
+test "a tie-break counts the rival's NSECs, and not ours" {
+  expect backs_off([address_of("a"), host_nsec_of("a")])
+  expect backs_off([srv_of("a"), txt_of("a"), instance_nsec_of("a")])
+  expect backs_off([address_of("a"), with_data(txt_of("a"), [200])])
 }

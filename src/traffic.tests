@@ -109,7 +109,7 @@ fn Traffic.own_records(edit self) -> List<Entry> {
     return [Entry { name: labels_of("a.local"), kind: 1, class: 1 }]
   }
 
-  @model.devices[@rng.below(@model.devices.size)].records()
+  @model.devices[@rng.below(@model.devices.size)].records_and_nsecs()
 }
 
 fn Traffic.question(edit self) -> Entry {
@@ -117,7 +117,7 @@ fn Traffic.question(edit self) -> Entry {
   record = @pick(records)
   Entry {
     name: @respelled(record.name),
-    kind: @pick([record.kind, 255, 255, 16, 28]),
+    kind: @pick([record.kind, record.kind, 255, 255, 1, 12, 16, 28]),
     class: @pick([1, 1, 0x8001, 0x8001, 255, 0x80ff, 3]),
   }
 }
@@ -148,7 +148,7 @@ fn Traffic.varied(edit self, own: Entry) -> Entry {
       record.bytes[@rng.below(own.bytes.size)] ^= u8(@pick([1, 0x20, 0x80]))
     2 if own.target is none => record.bytes.push(0)
     3 => {
-      record.kind = @pick([1, 16, 28, 256])
+      record.kind = @pick([1, 16, 28, 47, 256])
       record.target = none
     }
     else => {}

@@ -22,7 +22,7 @@ pub spec fn Device.packets_due(self, elapsed: Int) -> [List<u8>] {
   if @history.probes.size < 3 {
     [@identity.probe_bytes()]
   } else {
-    [wire.response(@identity.records)]
+    [wire.response(@identity.records[..4])]
   }
 }
 
@@ -37,7 +37,7 @@ pub spec fn Device.is_after_step(self, was: Device, elapsed: Int) -> Bool {
         and @pending?.wait_ms == 250
     } else {
       @is_live()
-        and @history == so_far.after_multicast(was.identity.records)
+        and @history == so_far.after_multicast(was.identity.records[..4])
         and @pending?.wait_ms == if was.is_live() { none } else { 1000 }
     }
 }
@@ -76,26 +76,28 @@ pub spec fn Device.multicast_answers(self, query: Query) -> [Record] {
 }
 
 spec fn Device.unicasts(self, record: Record, query: Query) -> Bool {
-  @owes(record, query) and asks_unicast(query, record)
+  @owes(record, query) and @asks_unicast(query, record)
 }
 
 // The limit on multicasts is read from what was sent, and not from the ages that the code keeps.
 spec fn Device.multicasts(self, record: Record, query: Query) -> Bool {
   gap_ms = if query.authority.is_empty() { 1000 } else { 250 }
   @owes(record, query)
-    and not asks_unicast(query, record)
+    and not @asks_unicast(query, record)
     and not @history.has_multicast_within(record, gap_ms)
 }
 
 // Whether a query selects this record of the device's (R8), and doesn't already know it (R9).
 spec fn Device.owes(self, record: Record, query: Query) -> Bool {
   @is_live()
-    and (any asked in query.questions { dns.is_asked_for(record, asked) })
+    and (any asked in query.questions { @identity.is_selected(record, asked) })
     and not suppression.is_known(record, query.known_answers)
 }
 
-spec fn asks_unicast(query: Query, record: Record) -> Bool {
-  every asked in query.questions { asked.wants_unicast or not dns.is_asked_for(record, asked) }
+spec fn Device.asks_unicast(self, query: Query, record: Record) -> Bool {
+  every asked in query.questions {
+    asked.wants_unicast or not @identity.is_selected(record, asked)
+  }
 }
 
 // A probing device that loses restarts in a second under the same label. Nothing else changes
@@ -122,9 +124,10 @@ pub spec fn Device.is_after_conflict(self, was: Device, labels_in_use: [Text]) -
     and @history.now == was.history.now
     and @conflict_count == was.conflict_count + 1
     and if was.is_live() {
-      @identity == was.identity
+      @identity == was.identity and @history.multicasts == was.history.multicasts
     } else {
       rename.is_next(@equipment.id, was.label_number, labels_in_use, @label_number)
+        and @history.multicasts.is_empty()
     }
 }
 

@@ -5,7 +5,7 @@ spec fn local() -> [u8] { [5] + "local" + [0] }
 
 spec fn tank_tcp_local() -> [u8] { [5] + "_tank" + [4] + "_tcp" + local() }
 
-// A row of R1's table, apart from its data.
+// A row of R1's or R17's table, apart from its data.
 spec fn is_row(record: Record, record_type: u16, name: [u8], ttl: u32) -> Bool {
   record.record_type == record_type and record.name == name and record.ttl == ttl
 }
@@ -28,12 +28,24 @@ pub spec fn Identity.questions(self) -> [Question] {
 
 pub spec fn Identity.probe_bytes(self) -> [u8] {
   opaque
-  wire.probe(@questions(), @records[1..])
+  wire.probe(@questions(), @records[1..4])
 }
 
 pub spec fn Identity.goodbye_bytes(self) -> [u8] {
   opaque
-  wire.response(@records.map(record => Record { ..record, ttl: 0 }))
+  wire.response(@records[..4].map(record => Record { ..record, ttl: 0 }))
+}
+
+// A question at an NSEC's name selects it, unless its type is 255 or an R1 record's there (R8).
+pub spec fn Identity.is_selected(self, record: Record, asked: Question) -> Bool {
+  opaque
+  if record == @records[4] {
+    dns.is_same_name(asked.name, @instance_name) and asked.record_type is not 255 | 33 | 16
+  } else if record == @records[5] {
+    dns.is_same_name(asked.name, @host_name) and asked.record_type is not 255 | 1
+  } else {
+    dns.is_asked_for(record, asked)
+  }
 }
 
 // The host name decides, and the instance name only if the rival ties there or is silent (R12).
@@ -48,12 +60,12 @@ pub spec fn Identity.loses_to(self, rival_records: [Record]) -> Bool {
 
 spec fn Identity.is_contested_at(self, name: [u8], rival_records: [Record]) -> Bool {
   theirs = claims_on(name, rival_records)
-  not theirs.is_empty() and claims_on(name, @records).sorted() != theirs.sorted()
+  not theirs.is_empty() and claims_on(name, @records[..4]).sorted() != theirs.sorted()
 }
 
 spec fn Identity.loses_at(self, name: [u8], rival_records: [Record]) -> Bool {
   tie_break.is_earlier_list(
-    claims_on(name, @records).sorted(),
+    claims_on(name, @records[..4]).sorted(),
     claims_on(name, rival_records).sorted(),
   )
 }
