@@ -8,7 +8,7 @@ import ./equipment { Equipment }
 import ./history { History }
 import ./identity { Identity }
 import ./incoming { Query }
-import ./outgoing { Datagram }
+import ./outgoing { Bundle, Datagram }
 import ./rename
 import ./suppression
 import ./wire
@@ -100,7 +100,8 @@ pub Device is Equal {
   }
 }
 
-pub data Answers { multicast: List<Record> = [], unicast: List<Record> = [] }
+// One device's part of the reply to a query.
+pub data Reply { multicast: Bundle = Bundle {}, unicast: Bundle = Bundle {} }
 
 pub data Status { label: Text, is_live: Bool, wait_ms: Int? }
 
@@ -162,30 +163,30 @@ table pending_after(step: Step) -> Pending? {
   :second_announcement => none
 }
 
-// Adds the records that this device sends in reply to a query (R8 to R10).
-pub fn Device.answer(edit self, query: Query, edit answers: Answers) {
+// Returns the records that this device sends in reply to a query (R8 to R10).
+pub fn Device.answer(edit self, query: Query) -> Reply {
   claim if not (old self).has_probed() or not (old self).is_live() {
-    answers == old answers and identical(self, old self)
+    result == Reply {} and identical(self, old self)
   }
 
-  claim answers.unicast == old answers.unicast + (old self).unicast_answers(query)
-  claim answers.multicast == old answers.multicast + (old self).multicast_answers(query)
+  claim result == (old self).reply_to(query)
   claim @is_after_answers(old self, query)
 
   // An app gets each record that it asks for, unless it knows it or it was just multicast.
   claim every record in @identity.records {
     if @owes(record, query) and not (old @history).has_multicast_within(record, 1000) {
-      answers.multicast.has(record) or answers.unicast.has(record)
+      result.multicast.answers.has(record) or result.unicast.answers.has(record)
     }
   }
 
   // No flood of queries gets a record multicast again within 250 ms.
-  claim every record in answers.multicast[old answers.multicast.size..] {
+  claim every record in result.multicast.answers {
     not (old @history).has_multicast_within(record, 250)
       and @history.has_multicast_within(record, 1)
   }
 
-  if not @is_live() { return }
+  var reply = Reply {}
+  if not @is_live() { return reply }
   gap_ms = if query.authority.is_empty() { repeat_gap_ms } else { defense_gap_ms }
   selected = @identity.records.filter(
     record => query.questions.any(asked => @identity.selects(asked, record))
@@ -195,10 +196,8 @@ pub fn Device.answer(edit self, query: Query, edit answers: Answers) {
   for at, record in @identity.records {
     spec done = @identity.records[..at]
 
-    invariant answers.unicast
-      == old answers.unicast + done.filter(own => (old self).unicasts(own, query))
-    invariant answers.multicast
-      == old answers.multicast + done.filter(own => (old self).multicasts(own, query))
+    invariant reply.unicast.answers == done.filter(own => (old self).unicasts(own, query))
+    invariant reply.multicast.answers == done.filter(own => (old self).multicasts(own, query))
     invariant identical(self, Device { ..old self, multicast_ages_ms: @multicast_ages_ms })
     invariant every i in 0..6 {
       @multicast_ages_ms[i]
@@ -212,14 +211,15 @@ pub fn Device.answer(edit self, query: Query, edit answers: Answers) {
     if not remaining.has(record) { continue }
     edit age = @multicast_ages_ms[at]
     if query.questions.all(asked => asked.wants_unicast or not @identity.selects(asked, record)) {
-      answers.unicast.push(record)
+      reply.unicast.answers.push(record)
     } else if age >= gap_ms {
       age = 0
-      answers.multicast.push(record)
+      reply.multicast.answers.push(record)
     }
   }
 
   @history = proof_only(@history.after_multicast((old self).multicast_answers(query)))
+  reply
 }
 
 // Backs off if a rival is probing for one of this device's names with later records (R12).

@@ -84,7 +84,7 @@ pub fn Identity.probe(self) -> Datagram {
 }
 
 pub fn Identity.announcement(self) -> Datagram {
-  claim result.bytes == wire.response(@records[..4])
+  claim result.bytes == wire.response(@records[..4], [])
 
   outgoing.response(@announced_records())
 }

@@ -29,8 +29,12 @@ pub fn parse(bytes: [u8]) -> Packet fails Malformed {
     }
   }
 
-  claim every written: List<Record> {
-    if wire.has_response(bytes, written) { succeeds and result == :response(written) }
+  claim every first: List<Record> {
+    every extra: List<Record> {
+      if wire.has_response(bytes, first, extra) {
+        succeeds and result is :response(records) and records == first + extra
+      }
+    }
   }
 
   var reader = Reader { bytes, at: 0 }
@@ -100,7 +104,7 @@ fn Reader.question(edit self) -> Question? fails Malformed {
 fn Reader.records(edit self, count: u16) -> List<Record> fails Malformed {
   claim every written: List<Record> {
     if written.size == count and wire.has_records(@bytes, old @at, written) {
-      succeeds and result == written
+      succeeds and result == written and @at == old @at + written.sum(wire.record_size)
     }
   }
 
@@ -110,7 +114,9 @@ fn Reader.records(edit self, count: u16) -> List<Record> fails Malformed {
   for done in 0..count {
     invariant every written: List<Record> {
       if written.size == count and wire.has_records(@bytes, old @at, written) {
-        records == written[..done] and wire.has_records(@bytes, @at, written[done..])
+        records == written[..done]
+          and @at == old @at + records.sum(wire.record_size)
+          and wire.has_records(@bytes, @at, written[done..])
       }
     }
 

@@ -166,37 +166,46 @@ fn Model.run_steps(edit self) -> Text {
   fields
 }
 
+// What one device sends by one route.
+data Share { answers: List<Entry> = [] }
+
 fn Model.answers(edit self, questions: [Entry], known: [Entry], gap: Int) -> Text {
-  var multicast = List<Entry>(), unicast = List<Entry>()
+  var multicast = List<Share>(), unicast = List<Share>()
   for edit device in @devices {
     if not device.is_live() { continue }
+    var to_all = Share {}, to_asker = Share {}
     for record in device.records_and_nsecs() {
       askers = questions.filter(asked => device.selects(asked, record))
       if askers.is_empty() { continue }
       if known.any(other => same_record(other, record) and other.ttl >= record.ttl / 2) { continue }
       if askers.all(asked => asked.class >= 0x8000) {
-        unicast.push(record)
+        to_asker.answers.push(record)
         continue
       }
 
       key = (record.name, record.kind)
       if device.multicast_at.get(key) is some(last) and @clock - last < gap { continue }
       device.multicast_at[key] = @clock
-      multicast.push(record)
+      to_all.answers.push(record)
     }
+
+    if to_all != Share {} { multicast.push(to_all) }
+    if to_asker != Share {} { unicast.push(to_asker) }
   }
 
   packed("M", multicast) + packed("U", unicast)
 }
 
-fn packed(route: Str, records: [Entry]) -> Text {
-  if records.is_empty() { return "" }
+fn joined(shares: [Share]) -> Message { response(shares.flat_map(share => share.answers)) }
+
+fn packed(route: Str, shares: [Share]) -> Text {
+  if shares.is_empty() { return "" }
   var count = 1
-  while count < records.size and write_message(response(records[..count + 1])).size <= 1400 {
+  while count < shares.size and write_message(joined(shares[..count + 1])).size <= 1400 {
     count += 1
   }
 
-  field(route, response(records[..count])) + packed(route, records[count..])
+  field(route, joined(shares[..count])) + packed(route, shares[count..])
 }
 
 fn Device.loses_to(self, authority: [Entry]) -> Bool {

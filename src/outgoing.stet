@@ -18,6 +18,9 @@ pub type Datagram { pub readonly bytes: List<u8> }
 
 pub type Transmission = multicast(Datagram) | unicast(Datagram)
 
+// One device's records for one route, which always share a packet (R11).
+pub data Bundle { answers: List<Record> = [], additional: List<Record> = [] }
+
 pub fn Transmission.field(self) -> Text {
   claim result == @spelling()
 
@@ -52,42 +55,40 @@ pub fn probe(questions: [Question], authority: [Record]) -> Datagram {
   Datagram { bytes: packet }
 }
 
-pub fn response(answers: [Record]) -> Datagram {
-  proved require fits(answers)
+pub fn response(answers: [Record], additional: [Record] = []) -> Datagram {
+  proved require wire.response(answers, additional).size <= 1400
   proved require every record in answers { wire.is_record(record) }
-  claim result.bytes == wire.response(answers)
-  claim wire.has_response(result.bytes, answers)
+  proved require every record in additional { wire.is_record(record) }
+  claim result.bytes == wire.response(answers, additional)
+  claim wire.has_response(result.bytes, answers, additional)
 
-  var packet = header(response_flags, answers: answers.size)
-  spec start = packet
-  for at, record in answers {
-    invariant packet == start + wire.section(answers[..at], true)
-
-    put_record(edit packet, record, flushes_cache: record.record_type != dns.type_ptr)
-  }
-
-  proof wire.response_reads_back(answers)
+  var packet = header(response_flags, answers: answers.size, additional: additional.size)
+  put_response_section(edit packet, answers)
+  put_response_section(edit packet, additional)
+  proof wire.response_reads_back(answers, additional)
   Datagram { bytes: packet }
 }
 
-fn responses(answers: [Record]) -> List<Datagram> {
-  proved require every record in answers { is_sendable(record) }
-  claim are_responses(result.map(packet => packet.bytes), answers)
+fn responses(bundles: [Bundle]) -> List<Datagram> {
+  proved require every bundle in bundles { bundle.is_sendable() }
+  claim are_responses(result.map(packet => packet.bytes), bundles)
 
-  parts = batches(answers)
+  parts = batches(bundles)
   var packets = List<Datagram>()
   for batch in parts {
-    prove every record in batch { answers.has(record) }
-    packets.push(response(batch))
+    prove every bundle in batch { bundles.has(bundle) }
+    answers = batch.flat_map(bundle => bundle.answers)
+    additional = batch.flat_map(bundle => bundle.additional)
+    packets.push(response(answers, additional))
   }
 
   packets
 }
 
 // Multicast packets come before unicast ones (R11).
-pub fn answers_to_send(multicast: [Record], unicast: [Record]) -> List<Transmission> {
-  proved require every record in multicast { is_sendable(record) }
-  proved require every record in unicast { is_sendable(record) }
+pub fn answers_to_send(multicast: [Bundle], unicast: [Bundle]) -> List<Transmission> {
+  proved require every bundle in multicast { bundle.is_sendable() }
+  proved require every bundle in unicast { bundle.is_sendable() }
   claim are_answers(result, multicast, unicast)
 
   var sent = List<Transmission>()
@@ -100,25 +101,25 @@ pub fn answers_to_send(multicast: [Record], unicast: [Record]) -> List<Transmiss
   sent
 }
 
-// Spreads answers over responses, each of which takes records until the next wouldn't fit (R11).
-fn batches(answers: [Record]) -> List<[Record]> {
-  claim is_packing(result, answers)
+// Spreads bundles over responses, each of which takes them until the next wouldn't fit (R11).
+fn batches(bundles: [Bundle]) -> List<[Bundle]> {
+  claim is_packing(result, bundles)
 
-  var full = List<[Record]>(), first = 0, packet_size = header_size
-  for at, record in answers {
+  var full = List<[Bundle]>(), first = 0, packet_size = header_size
+  for at, bundle in bundles {
     invariant 0 <= first <= at and (first < at or (at == 0 and full.is_empty()))
 
-    spec batch = answers[first..at]
+    spec batch = bundles[first..at]
 
-    invariant full.flat_map(each => each) == answers[..first]
-    invariant packet_size == wire.response(batch).size
+    invariant full.flat_map(each => each) == bundles[..first]
+    invariant packet_size == response_of(batch).size
     invariant batch.size <= 1 or packet_size <= 1400
     invariant every each in full { each.size == 1 or (each.size > 1 and fits(each)) }
-    invariant if full.last() is some(last) { not fits(last + [answers[first]]) }
+    invariant if full.last() is some(last) { not fits(last + [bundles[first]]) }
 
-    size = record.name.size + record_fields_size + record.data.size
+    size = section_size(bundle.answers) + section_size(bundle.additional)
     if at > first and packet_size + size > max_packet_size {
-      full.push(answers[first..at])
+      full.push(bundles[first..at])
       first = at
       packet_size = header_size
     }
@@ -126,19 +127,41 @@ fn batches(answers: [Record]) -> List<[Record]> {
     packet_size += size
   }
 
-  if first < answers.size { full.push(answers[first..]) }
+  if first < bundles.size { full.push(bundles[first..]) }
   full
 }
 
-fn header(flags: u16, questions: Size = 0, answers: Size = 0, authority: Size = 0) -> List<u8> {
-  claim result == wire.header(flags, questions, answers, authority)
+fn section_size(records: [Record]) -> Int {
+  claim result == records.sum(wire.record_size)
+
+  records.sum(record => record.name.size + record_fields_size + record.data.size)
+}
+
+fn header(
+  flags: u16,
+  questions: Size = 0,
+  answers: Size = 0,
+  authority: Size = 0,
+  additional: Size = 0,
+) -> List<u8> {
+  claim result == wire.header(flags, questions, answers, authority, additional)
 
   var packet = List<u8>()
-  for field in [0, flags, u16(questions), u16(answers), u16(authority), 0] {
+  for field in [0, flags, u16(questions), u16(answers), u16(authority), u16(additional)] {
     packet.put_be16(field)
   }
 
   packet
+}
+
+fn put_response_section(edit packet: List<u8>, records: [Record]) {
+  claim packet == old packet + wire.section(records, true)
+
+  for at, record in records {
+    invariant packet == old packet + wire.section(records[..at], true)
+
+    put_record(edit packet, record, flushes_cache: record.record_type != dns.type_ptr)
+  }
 }
 
 fn put_question(edit packet: List<u8>, question: Question) {

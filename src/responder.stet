@@ -1,11 +1,11 @@
 // The state that all connections share, and what each command does to it.
 part rules/responder
 
-import ./device { Answers, Device, Elapsed, Status }
+import ./device { Device, Elapsed, Status }
 import ./dns { Record }
 import ./equipment { Equipment, Id }
 import ./incoming { Packet, Query }
-import ./outgoing { Transmission }
+import ./outgoing { Bundle, Transmission }
 import ./refusal { Refusal }
 import ./rename
 
@@ -171,17 +171,19 @@ fn answer(edit devices: List<Device>, query: Query) -> List<Transmission> {
     if was.is_live() { devices[i].is_after_answers(was, query) } else { identical(devices[i], was) }
   }
 
-  var answers = Answers {}
+  var multicast = List<Bundle>(), unicast = List<Bundle>()
   for at, edit device in devices {
-    invariant answers.multicast == (old devices)[..at].flat_map(was => was.multicast_answers(query))
-    invariant answers.unicast == (old devices)[..at].flat_map(was => was.unicast_answers(query))
-    invariant every record in answers.multicast { outgoing.is_sendable(record) }
-    invariant every record in answers.unicast { outgoing.is_sendable(record) }
+    invariant multicast == multicast_bundles((old devices)[..at], query)
+    invariant unicast == unicast_bundles((old devices)[..at], query)
+    invariant every bundle in multicast { bundle.is_sendable() }
+    invariant every bundle in unicast { bundle.is_sendable() }
 
-    device.answer(query, edit answers)
+    reply = device.answer(query)
+    if not reply.multicast.answers.is_empty() { multicast.push(reply.multicast) }
+    if not reply.unicast.answers.is_empty() { unicast.push(reply.unicast) }
   }
 
-  outgoing.answers_to_send(answers.multicast, answers.unicast)
+  outgoing.answers_to_send(multicast, unicast)
 }
 
 // A label that one device gives up here is free for the devices after it.

@@ -8,15 +8,17 @@ pub spec fn probe(asked: [Question], records: [Record]) -> [u8] {
 
   claim result.size == 12 + asked.sum(question_size) + records.sum(record_size)
 
-  header(0x0000, asked.size, 0, records.size) + questions(asked) + section(records, false)
+  header(0x0000, asked.size, 0, records.size, 0) + questions(asked) + section(records, false)
 }
 
-pub spec fn response(records: [Record]) -> [u8] {
+pub spec fn response(answers: [Record], additional: [Record]) -> [u8] {
   opaque
 
-  claim result.size == 12 + records.sum(record_size)
+  claim result.size == 12 + answers.sum(record_size) + additional.sum(record_size)
 
-  header(0x8400, 0, records.size, 0) + section(records, true)
+  header(0x8400, 0, answers.size, 0, additional.size)
+    + section(answers, true)
+    + section(additional, true)
 }
 
 pub spec fn questions(asked: [Question]) -> [u8] {
@@ -39,13 +41,14 @@ pub spec fn header(
   question_count: Int,
   answer_count: Int,
   authority_count: Int,
+  additional_count: Int,
 ) -> [u8] {
   be16(0)
     + be16(flags)
     + be16(question_count)
     + be16(answer_count)
     + be16(authority_count)
-    + be16(0)
+    + be16(additional_count)
 }
 
 pub spec fn question(asked: Question) -> [u8] {
@@ -98,19 +101,22 @@ pub spec fn is_data(record_type: u16, data: [u8]) -> Bool {
 pub spec fn is_well_formed(packet: [u8]) -> Bool {
   opaque
   any records: List<Record> {
-    has_response(packet, records) or any asked: List<Question> { has_probe(packet, asked, records) }
+    (any additional: List<Record> { has_response(packet, records, additional) })
+      or any asked: List<Question> { has_probe(packet, asked, records) }
   }
 }
 
 // These say what a reader finds in a packet, an entry at a time.
 pub spec fn has_probe(packet: [u8], asked: [Question], records: [Record]) -> Bool {
-  has_header(packet, 0x0000, asked.size, 0, records.size)
+  has_header(packet, 0x0000, asked.size, 0, records.size, 0)
     and has_questions(packet, 12, asked)
     and has_records(packet, 12 + asked.sum(question_size), records)
 }
 
-pub spec fn has_response(packet: [u8], records: [Record]) -> Bool {
-  has_header(packet, 0x8400, 0, records.size, 0) and has_records(packet, 12, records)
+pub spec fn has_response(packet: [u8], answers: [Record], additional: [Record]) -> Bool {
+  has_header(packet, 0x8400, 0, answers.size, 0, additional.size)
+    and has_records(packet, 12, answers)
+    and has_records(packet, 12 + answers.sum(record_size), additional)
 }
 
 spec fn has_header(
@@ -119,13 +125,14 @@ spec fn has_header(
   question_count: Int,
   answer_count: Int,
   authority_count: Int,
+  additional_count: Int,
 ) -> Bool {
   packet.size >= 12
     and number_at(packet, 2) == flags
     and number_at(packet, 4) == question_count
     and number_at(packet, 6) == answer_count
     and number_at(packet, 8) == authority_count
-    and number_at(packet, 10) == 0
+    and number_at(packet, 10) == additional_count
 }
 
 spec fn number_at(packet: [u8], at: Int) -> Int {

@@ -14,24 +14,37 @@ pub proof fn probe_reads_back(asked: [Question], records: [Record]) {
   claim has_probe(probe(asked, records), asked, records)
 
   packet = probe(asked, records)
-  header_reads_back(packet, 0x0000, asked.size, 0, records.size)
+  header_reads_back(packet, 0x0000, asked.size, 0, records.size, 0)
   questions_read_back(packet, 12, asked)
   records_read_back(packet, 12 + asked.sum(question_size), records, false)
 }
 
-pub proof fn response_reads_back(records: [Record]) {
-  require records.size <= 0xffff, every own in records { is_record(own) }
-  claim has_response(response(records), records)
+pub proof fn response_reads_back(answers: [Record], additional: [Record]) {
+  require answers.size <= 0xffff, every own in answers { is_record(own) }
+  require additional.size <= 0xffff, every own in additional { is_record(own) }
+  claim has_response(response(answers, additional), answers, additional)
 
-  packet = response(records)
-  prove packet == header(0x8400, 0, records.size, 0) + section(records, true)
-  records_read_back(packet, 12, records, true)
+  packet = response(answers, additional)
+  start = header(0x8400, 0, answers.size, 0, additional.size)
+  prove packet == start + section(answers, true) + section(additional, true)
+  parts_appear(packet, 0, start + section(answers, true), section(additional, true))
+  parts_appear(packet, 0, start, section(answers, true))
+  header_reads_back(packet, 0x8400, 0, answers.size, 0, additional.size)
+  records_read_back(packet, 12, answers, true)
+  records_read_back(packet, 12 + answers.sum(record_size), additional, true)
 }
 
-proof fn header_reads_back(packet: [u8], flags: Int, asked: Int, answers: Int, authority: Int) {
-  require every field in [flags, asked, answers, authority] { 0 <= field <= 0xffff }
-  require appears_at(packet, header(flags, asked, answers, authority), 0)
-  claim has_header(packet, flags, asked, answers, authority)
+proof fn header_reads_back(
+  packet: [u8],
+  flags: Int,
+  asked: Int,
+  answers: Int,
+  authority: Int,
+  additional: Int,
+) {
+  require every field in [flags, asked, answers, authority, additional] { 0 <= field <= 0xffff }
+  require appears_at(packet, header(flags, asked, answers, authority, additional), 0)
+  claim has_header(packet, flags, asked, answers, authority, additional)
 }
 
 proof fn questions_read_back(packet: [u8], at: Int, asked: [Question]) {

@@ -22,7 +22,7 @@ pub spec fn Device.packets_due(self, elapsed: Int) -> [List<u8>] {
   if @history.probes.size < 3 {
     [@identity.probe_bytes()]
   } else {
-    [wire.response(@identity.records[..4])]
+    [wire.response(@identity.records[..4], [])]
   }
 }
 
@@ -67,11 +67,18 @@ pub spec fn Device.is_after_answers(self, was: Device, query: Query) -> Bool {
     and @history == was.history.after_multicast(was.multicast_answers(query))
 }
 
-pub spec fn Device.unicast_answers(self, query: Query) -> [Record] {
+pub spec fn Device.reply_to(self, query: Query) -> Reply {
+  Reply {
+    multicast: Bundle { answers: @multicast_answers(query) },
+    unicast: Bundle { answers: @unicast_answers(query) },
+  }
+}
+
+spec fn Device.unicast_answers(self, query: Query) -> [Record] {
   @identity.records.filter(record => @unicasts(record, query))
 }
 
-pub spec fn Device.multicast_answers(self, query: Query) -> [Record] {
+spec fn Device.multicast_answers(self, query: Query) -> [Record] {
   @identity.records.filter(record => @multicasts(record, query))
 }
 

@@ -33,7 +33,7 @@ pub spec fn Identity.probe_bytes(self) -> [u8] {
 
 pub spec fn Identity.goodbye_bytes(self) -> [u8] {
   opaque
-  wire.response(@records[..4].map(record => Record { ..record, ttl: 0 }))
+  wire.response(@records[..4].map(record => Record { ..record, ttl: 0 }), [])
 }
 
 // A question at an NSEC's name selects it, unless its type is 255 or an R1 record's there (R8).

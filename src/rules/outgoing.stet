@@ -17,21 +17,28 @@ pub spec fn Transmission.spelling(self) -> [u8] {
   (if self is :multicast(_) { "M:" } else { "U:" }) + codec.hex_of(@bytes())
 }
 
-// Whether the packets are responses that carry just these answers, packed as R11 says.
-spec fn are_responses(packets: [List<u8>], answers: [Record]) -> Bool {
+// Whether the packets are responses that carry just these bundles, packed as R11 says.
+spec fn are_responses(packets: [List<u8>], bundles: [Bundle]) -> Bool {
   opaque
-  any parts: List<List<Record>> {
-    is_packing(parts, answers) and packets == parts.map(batch => wire.response(batch))
+  any parts: List<List<Bundle>> {
+    is_packing(parts, bundles) and packets == parts.map(batch => response_of(batch))
   }
 }
 
-// Whether the record is well formed, and fits in a response by itself.
-pub spec fn is_sendable(record: Record) -> Bool {
-  wire.is_record(record) and 12 + wire.record_size(record) <= 1400
+// Whether the bundle has an answer, its records are well formed, and it fits in a response.
+pub spec fn Bundle.is_sendable(self) -> Bool {
+  not @answers.is_empty()
+    and (every record in @answers { wire.is_record(record) })
+    and (every record in @additional { wire.is_record(record) })
+    and 12 + @size() <= 1400
 }
 
-// Whether `sent` is the responses for the multicast answers, and then those for the unicast ones.
-pub spec fn are_answers(sent: [Transmission], multicast: [Record], unicast: [Record]) -> Bool {
+spec fn Bundle.size(self) -> Int {
+  @answers.sum(wire.record_size) + @additional.sum(wire.record_size)
+}
+
+// Whether `sent` is the responses for the multicast bundles, and then those for the unicast ones.
+pub spec fn are_answers(sent: [Transmission], multicast: [Bundle], unicast: [Bundle]) -> Bool {
   opaque
   any count in 0..=sent.size {
     (every i, each in sent { (each is :multicast(_)) == (i < count) })
@@ -40,12 +47,21 @@ pub spec fn are_answers(sent: [Transmission], multicast: [Record], unicast: [Rec
   }
 }
 
-// The batches hold the answers in order. None is empty, none is too large unless its one record is,
-// and none has room for the record after it.
-spec fn is_packing(parts: [List<Record>], answers: [Record]) -> Bool {
-  parts.flat_map(each => each) == answers
+// The batches hold the bundles in order. None is empty, none is too large unless its one bundle is,
+// and none has room for the bundle after it.
+spec fn is_packing(parts: [List<Bundle>], bundles: [Bundle]) -> Bool {
+  parts.flat_map(each => each) == bundles
     and (every each in parts { each.size == 1 or (each.size > 1 and fits(each)) })
     and every i in 1..parts.size { not fits(parts[i - 1] + [parts[i][0]]) }
 }
 
-spec fn fits(answers: [Record]) -> Bool { wire.response(answers).size <= 1400 }
+spec fn response_of(batch: [Bundle]) -> [u8] {
+  claim result.size == 12 + batch.sum(bundle => bundle.size())
+
+  wire.response(
+    batch.flat_map(bundle => bundle.answers),
+    batch.flat_map(bundle => bundle.additional),
+  )
+}
+
+spec fn fits(batch: [Bundle]) -> Bool { response_of(batch).size <= 1400 }

@@ -28,11 +28,19 @@ spec fn Responder.is_after_response(
 }
 
 spec fn are_answers(sent: [Transmission], devices: [Device], query: Query) -> Bool {
-  outgoing.are_answers(
-    sent,
-    devices.flat_map(device => device.multicast_answers(query)),
-    devices.flat_map(device => device.unicast_answers(query)),
-  )
+  outgoing.are_answers(sent, multicast_bundles(devices, query), unicast_bundles(devices, query))
+}
+
+spec fn multicast_bundles(devices: [Device], query: Query) -> [Bundle] {
+  devices.flat_map(device => unless_empty(device.reply_to(query).multicast))
+}
+
+spec fn unicast_bundles(devices: [Device], query: Query) -> [Bundle] {
+  devices.flat_map(device => unless_empty(device.reply_to(query).unicast))
+}
+
+spec fn unless_empty(bundle: Bundle) -> [Bundle] {
+  if bundle == Bundle {} { [] } else { [bundle] }
 }
 
 // The first probes of the devices that these records restart, if they don't have to wait.
