@@ -163,7 +163,7 @@ table pending_after(step: Step) -> Pending? {
   :second_announcement => none
 }
 
-// Returns the records that this device sends in reply to a query (R8 to R10).
+// Returns the records that this device sends in reply to a query (R8 to R10, R18).
 pub fn Device.answer(edit self, query: Query) -> Reply {
   claim if not (old self).has_probed() or not (old self).is_live() {
     result == Reply {} and identical(self, old self)
@@ -180,14 +180,28 @@ pub fn Device.answer(edit self, query: Query) -> Reply {
   }
 
   // No flood of queries gets a record multicast again within 250 ms.
-  claim every record in result.multicast.answers {
+  claim every record in result.multicast.records() {
     not (old @history).has_multicast_within(record, 250)
       and @history.has_multicast_within(record, 1)
   }
 
+  if not @is_live() { return Reply {} }
+  var reply = @answers_to(query)
+  @add_additional_records(query, edit reply)
+  for at, record in @identity.records {
+    if reply.multicast.has(record) { @multicast_ages_ms[at] = 0 }
+  }
+
+  @history = proof_only(@history.after_multicast(reply.multicast.records()))
+  reply
+}
+
+fn Device.answers_to(self, query: Query) -> Reply {
+  proved require @is_live()
+  claim result.multicast == Bundle { answers: @multicast_answers(query) }
+  claim result.unicast == Bundle { answers: @unicast_answers(query) }
+
   var reply = Reply {}
-  if not @is_live() { return reply }
-  gap_ms = if query.authority.is_empty() { repeat_gap_ms } else { defense_gap_ms }
   selected = @identity.records.filter(
     record => query.questions.any(asked => @identity.selects(asked, record))
   )
@@ -196,30 +210,51 @@ pub fn Device.answer(edit self, query: Query) -> Reply {
   for at, record in @identity.records {
     spec done = @identity.records[..at]
 
-    invariant reply.unicast.answers == done.filter(own => (old self).unicasts(own, query))
-    invariant reply.multicast.answers == done.filter(own => (old self).multicasts(own, query))
-    invariant identical(self, Device { ..old self, multicast_ages_ms: @multicast_ages_ms })
-    invariant every i in 0..6 {
-      @multicast_ages_ms[i]
-        == if i < at and (old self).multicasts(@identity.records[i], query) {
-          0
-        } else {
-          (old @multicast_ages_ms)[i]
-        }
-    }
+    invariant reply.unicast == Bundle { answers: done.filter(own => @unicasts(own, query)) }
+    invariant reply.multicast == Bundle { answers: done.filter(own => @multicasts(own, query)) }
 
     if not remaining.has(record) { continue }
-    edit age = @multicast_ages_ms[at]
     if query.questions.all(asked => asked.wants_unicast or not @identity.selects(asked, record)) {
       reply.unicast.answers.push(record)
-    } else if age >= gap_ms {
-      age = 0
+    } else if @multicast_ages_ms[at] >= gap_ms(query) {
       reply.multicast.answers.push(record)
     }
   }
 
-  @history = proof_only(@history.after_multicast((old self).multicast_answers(query)))
   reply
+}
+
+fn Device.add_additional_records(self, query: Query, edit reply: Reply) {
+  proved require reply.multicast == Bundle { answers: @multicast_answers(query) }
+  proved require reply.unicast == Bundle { answers: @unicast_answers(query) }
+  claim reply == @reply_to(query)
+
+  for at, record in @identity.records {
+    spec done = @identity.records[..at]
+
+    invariant reply.multicast.answers == @multicast_answers(query)
+    invariant reply.unicast.answers == @unicast_answers(query)
+    invariant reply.multicast.additional == done.filter(own => @adds_by_multicast(own, query))
+    invariant reply.unicast.additional == done.filter(own => @adds_by_unicast(own, query))
+
+    if reply.multicast.answers.has(record) or reply.unicast.answers.has(record) { continue }
+    by_multicast = reply.multicast.answers.any(answer => @identity.brings(answer, record))
+      and @multicast_ages_ms[at] >= gap_ms(query)
+    by_unicast = reply.unicast.answers.any(answer => @identity.brings(answer, record))
+    if not (by_multicast or by_unicast) or suppression.knows(query.known_answers, record) {
+      continue
+    }
+
+    if by_multicast {
+      reply.multicast.additional.push(record)
+    } else {
+      reply.unicast.additional.push(record)
+    }
+  }
+}
+
+fn gap_ms(query: Query) -> Int {
+  if query.authority.is_empty() { repeat_gap_ms } else { defense_gap_ms }
 }
 
 // Backs off if a rival is probing for one of this device's names with later records (R12).

@@ -104,6 +104,21 @@ pub fn Identity.selects(self, asked: Question, record: Record) -> Bool {
   dns.names_match(asked.name, record.name) and not @unique_records().any(own => asked.selects(own))
 }
 
+// Whether one of the device's answers brings this record of its as an additional one (R18).
+pub fn Identity.brings(self, answer: Record, record: Record) -> Bool {
+  claim if @records.has(answer) and @records.has(record) {
+    result == @brought_by(answer).has(record)
+  }
+
+  is_host_nsec = record.record_type == dns.type_nsec and record.name == @host_name
+  match answer.record_type {
+    dns.type_ptr => is_host_nsec or record.record_type is dns.type_srv | dns.type_txt | dns.type_a
+    dns.type_srv => is_host_nsec or record.record_type == dns.type_a
+    dns.type_a => is_host_nsec
+    else => false
+  }
+}
+
 // Compares our records with a rival's, at the first name of ours where they differ (R12).
 pub fn Identity.contest(self, rival_records: [Record]) -> Outcome {
   claim (result is :lose) == @loses_to(rival_records)

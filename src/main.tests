@@ -302,7 +302,8 @@ test "the spec's examples" with scenarios {
     expect send("hub", "TICK 250\n") == "OK M:{announcement_of_a}\n"
     expect send("hub", "RECV 0000000000010000000000000161056c6f63616c0000010001\n") == "OK\n"
     expect send("hub", "RECV 0000000000010000000000000161056c6f63616c0000018001\n")
-      == "OK U:0000840000000001000000000161056c6f63616c00000180010000007800040a000005\n"
+      == "OK U:0000840000000001000000010161056c6f63616c00000180010000007800040a000005"
+        + "0161056c6f63616c00002f800100000078000c0161056c6f63616c00000140\n"
     knows_address =
       "0000000000010001000000000161056c6f63616c0000018001c00c000100010000003c00040a000005"
     expect send("hub", "RECV {knows_address}\n") == "OK\n"
@@ -343,7 +344,8 @@ test "a record of another class doesn't shorten R10's gap, but its data can be m
     up_to_class = "00000000000100000001000003622d32056c6f63616c00000100010178056c6f63616c000001"
     expect send("hub", "RECV {up_to_class}00030000007800040a000009\n") == "OK\n"
     expect send("hub", "RECV {up_to_class}00010000007800040a000009\n")
-      == "OK M:00008400000000010000000003622d32056c6f63616c00000180010000007800040a000006\n"
+      == "OK M:00008400000000010000000103622d32056c6f63616c00000180010000007800040a000006"
+        + "03622d32056c6f63616c00002f800100000078000e03622d32056c6f63616c00000140\n"
 
     expect send("hub", "RECV 0000840000000001000000000178056c6f63616c00000c00030000007800020000\n")
       == "ERR bad-packet\n"

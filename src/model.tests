@@ -72,10 +72,16 @@ fn Device.restart(edit self, due: Int) {
   @due = due
 }
 
-fn response(records: [Entry]) -> Message {
-  answers =
-    records.map(record => Entry { ..record, class: if record.kind == 12 { 1 } else { 0x8001 } })
-  Message { flags: 0x8400, answers }
+fn response(answers: [Entry], additional: [Entry] = []) -> Message {
+  Message {
+    flags: 0x8400,
+    answers: with_flush_bits(answers),
+    additional: with_flush_bits(additional),
+  }
+}
+
+fn with_flush_bits(records: [Entry]) -> List<Entry> {
+  records.map(record => Entry { ..record, class: if record.kind == 12 { 1 } else { 0x8001 } })
 }
 
 fn field(route: Str, message: Message) -> Text { " {route}:{codec.hex(write_message(message))}" }
@@ -167,7 +173,32 @@ fn Model.run_steps(edit self) -> Text {
 }
 
 // What one device sends by one route.
-data Share { answers: List<Entry> = [] }
+data Share { answers: List<Entry> = [], additional: List<Entry> = [] }
+
+fn is_known(record: Entry, known: [Entry]) -> Bool {
+  known.any(other => same_record(other, record) and other.ttl >= record.ttl / 2)
+}
+
+// Returns false if the record was multicast within the gap, and otherwise notes that it is now.
+fn Device.multicast(edit self, record: Entry, clock: Int, gap: Int) -> Bool {
+  key = (record.name, record.kind)
+  if @multicast_at.get(key) is some(last) and clock - last < gap { return false }
+  @multicast_at[key] = clock
+  true
+}
+
+fn Device.brought_by(self, answers: [Entry]) -> List<Entry> {
+  records = @records_and_nsecs()
+  [_, srv, txt, address, _, host_nsec] = records else panic("a device has six records")
+  var brought = List<Entry>()
+  for answer in answers {
+    if answer.kind == 12 { brought.extend([srv, txt, address, host_nsec]) }
+    if answer.kind == 33 { brought.extend([address, host_nsec]) }
+    if answer.kind == 1 { brought.push(host_nsec) }
+  }
+
+  records.filter(record => brought.has(record))
+}
 
 fn Model.answers(edit self, questions: [Entry], known: [Entry], gap: Int) -> Text {
   var multicast = List<Share>(), unicast = List<Share>()
@@ -176,17 +207,23 @@ fn Model.answers(edit self, questions: [Entry], known: [Entry], gap: Int) -> Tex
     var to_all = Share {}, to_asker = Share {}
     for record in device.records_and_nsecs() {
       askers = questions.filter(asked => device.selects(asked, record))
-      if askers.is_empty() { continue }
-      if known.any(other => same_record(other, record) and other.ttl >= record.ttl / 2) { continue }
+      if askers.is_empty() or is_known(record, known) { continue }
       if askers.all(asked => asked.class >= 0x8000) {
         to_asker.answers.push(record)
-        continue
+      } else if device.multicast(record, @clock, gap) {
+        to_all.answers.push(record)
       }
+    }
 
-      key = (record.name, record.kind)
-      if device.multicast_at.get(key) is some(last) and @clock - last < gap { continue }
-      device.multicast_at[key] = @clock
-      to_all.answers.push(record)
+    answers = to_all.answers + to_asker.answers
+    for record in device.brought_by(to_all.answers) {
+      if is_known(record, known) or answers.has(record) { continue }
+      if device.multicast(record, @clock, gap) { to_all.additional.push(record) }
+    }
+
+    for record in device.brought_by(to_asker.answers) {
+      if is_known(record, known) or answers.has(record) { continue }
+      if not to_all.additional.has(record) { to_asker.additional.push(record) }
     }
 
     if to_all != Share {} { multicast.push(to_all) }
@@ -196,7 +233,9 @@ fn Model.answers(edit self, questions: [Entry], known: [Entry], gap: Int) -> Tex
   packed("M", multicast) + packed("U", unicast)
 }
 
-fn joined(shares: [Share]) -> Message { response(shares.flat_map(share => share.answers)) }
+fn joined(shares: [Share]) -> Message {
+  response(shares.flat_map(share => share.answers), shares.flat_map(share => share.additional))
+}
 
 fn packed(route: Str, shares: [Share]) -> Text {
   if shares.is_empty() { return "" }

@@ -21,6 +21,8 @@ pub type Transmission = multicast(Datagram) | unicast(Datagram)
 // One device's records for one route, which always share a packet (R11).
 pub data Bundle { answers: List<Record> = [], additional: List<Record> = [] }
 
+pub fn Bundle.has(self, record: Record) -> Bool { @answers.has(record) or @additional.has(record) }
+
 pub fn Transmission.field(self) -> Text {
   claim result == @spelling()
 

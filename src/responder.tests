@@ -66,8 +66,17 @@ fn address_of(id: Id) -> Record { identity_of(id).records[3] }
 fn instance_nsec_of(id: Id) -> Record { identity_of(id).records[4] }
 fn host_nsec_of(id: Id) -> Record { identity_of(id).records[5] }
 
-fn multicast(records: [Record]) -> Transmission { :multicast(outgoing.response(records)) }
-fn unicast(records: [Record]) -> Transmission { :unicast(outgoing.response(records)) }
+// The records that a PTR brings, and those that an SRV does.
+fn details_of(id: Id) -> List<Record> { [srv_of(id), txt_of(id), address_of(id), host_nsec_of(id)] }
+fn host_records_of(id: Id) -> List<Record> { [address_of(id), host_nsec_of(id)] }
+
+fn multicast(answers: [Record], additional: [Record] = []) -> Transmission {
+  :multicast(outgoing.response(answers, additional))
+}
+
+fn unicast(answers: [Record], additional: [Record] = []) -> Transmission {
+  :unicast(outgoing.response(answers, additional))
+}
 
 fn question(name: Str, record_type: u16 = 255, wants_unicast: Bool = false) -> Question {
   Question { name: dns.name_of(name), record_type, wants_unicast }
@@ -93,8 +102,13 @@ test "each record is answered once, by device and then by type, whatever the que
   var responder = with_settled(["z", "a"])
   _ = responder.add(pump("probing"))
   names = ["A.LOCAL", "a._tank._tcp.local", "_Tank._tcp.local", "a.local", "probing.local"]
-  expect responder.ask(names.map(name => question(name)))
-    == [multicast([ptr_of("z"), ptr_of("a"), srv_of("a"), txt_of("a"), address_of("a")])]
+  expect responder.ask(names.map(name => question(name))) == [
+    multicast(
+      [ptr_of("z"), ptr_of("a"), srv_of("a"), txt_of("a"), address_of("a")],
+      details_of("z") + [host_nsec_of("a")],
+    ),
+  ]
+  _ = responder.tick(1000)
   expect responder.ask([question("z._tank._tcp.local", 16)]) == [multicast([txt_of("z")])]
   expect responder.ask([question("z.local", 28), question("local")])
     == [multicast([host_nsec_of("z")])]
@@ -104,11 +118,12 @@ test "a record goes by unicast only if every question for it asks that" {
   var responder = with_settled(["a"])
   name = "a._tank._tcp.local"
   questions = [question(name, wants_unicast: true), question(name, 16)]
-  expect responder.ask(questions) == [multicast([txt_of("a")]), unicast([srv_of("a")])]
+  expect responder.ask(questions)
+    == [multicast([txt_of("a")]), unicast([srv_of("a")], host_records_of("a"))]
 
   // The TXT was just multicast, so it's dropped. The SRV's unicasts don't count against it.
-  expect responder.ask(questions) == [unicast([srv_of("a")])]
-  expect responder.ask([question(name)]) == [multicast([srv_of("a")])]
+  expect responder.ask(questions) == [unicast([srv_of("a")], host_records_of("a"))]
+  expect responder.ask([question(name)]) == [multicast([srv_of("a")], host_records_of("a"))]
 }
 
 test "a record is multicast at most once a second, or every 250 ms to a probe" {
@@ -122,7 +137,7 @@ test "a record is multicast at most once a second, or every 250 ms to a probe" {
     expect responder.ask([question("a.local")], authority: authority).is_empty()
     _ = responder.tick(1)
     expect responder.ask([question("a.local")], authority: authority)
-      == [multicast([address_of("a")])]
+      == [multicast([address_of("a")], [host_nsec_of("a")])]
   }
 }
 
@@ -130,10 +145,11 @@ test "a known answer is left out, and doesn't count as multicast" {
   var responder = with_settled(["a", "b"])
   browse = [question("_tank._tcp.local", 12)]
   known_answers = [Record { ..ptr_of("a"), ttl: 2250 }, Record { ..ptr_of("b"), ttl: 2249 }]
-  expect responder.ask(browse, known_answers) == [multicast([ptr_of("b")])]
+  expect responder.ask(browse, known_answers) == [multicast([ptr_of("b")], details_of("b"))]
 
   // A record in the authority section isn't a known answer.
-  expect responder.ask(browse, authority: known_answers) == [multicast([ptr_of("a")])]
+  expect responder.ask(browse, authority: known_answers)
+    == [multicast([ptr_of("a")], details_of("a"))]
 }
 
 fn with_data(record: Record, data: [u8]) -> Record { Record { ..record, data } }
@@ -255,9 +271,10 @@ test "a question for a type that a live device's name lacks gets that name's NSE
     else => [instance_nsec_of("a")]
   }
 
-  expect responder.ask([question("A.local", record_type, true)]) == [unicast([at_host])]
+  expect responder.ask([question("A.local", record_type, true)])
+    == [unicast([at_host], if record_type is 1 | 255 { [host_nsec_of("a")] } else { [] })]
   expect responder.ask([question("A._tank._tcp.local", record_type, true)])
-    == [unicast(at_instance)]
+    == [unicast(at_instance, if record_type is 33 | 255 { host_records_of("a") } else { [] })]
   expect responder.ask([question("probing.local", record_type), question("b.local", record_type)])
     .is_empty()
   expect responder.ask([question("_tank._tcp.local", record_type)]).is_empty()
@@ -316,4 +333,60 @@ test "a tie-break counts the rival's NSECs, and not ours" {
   expect backs_off([address_of("a"), host_nsec_of("a")])
   expect backs_off([srv_of("a"), txt_of("a"), instance_nsec_of("a")])
   expect backs_off([address_of("a"), with_data(txt_of("a"), [200])])
+}
+
+fn ask_for(record: Record, wants_unicast: Bool = false) -> Question {
+  Question { name: record.name, record_type: record.record_type, wants_unicast }
+}
+
+test "a known additional record is left out by itself, and a known answer brings nothing" {
+  var responder = with_settled(["a"])
+  known = details_of("a")[each(0..4)]
+  expect responder.ask([ask_for(ptr_of("a"))], [ptr_of("a")]).is_empty()
+  expect responder.ask([ask_for(ptr_of("a"))], [known])
+    == [multicast([ptr_of("a")], details_of("a").filter(record => record != known))]
+
+  // It wasn't multicast, so it still may be. The records that it brings may not.
+  expect responder.ask([ask_for(known)]) == [multicast([known])]
+}
+
+test "an answer by either route isn't additional too, and multicast has the first claim on the rest" {
+  var responder = with_settled(["a"])
+  expect responder.ask([ask_for(ptr_of("a"), true), ask_for(srv_of("a"))])
+    == [multicast([srv_of("a")], host_records_of("a")), unicast([ptr_of("a")], [txt_of("a")])]
+  _ = responder.tick(1000)
+  expect responder.ask([ask_for(ptr_of("a")), ask_for(address_of("a"), true)]) == [
+    multicast([ptr_of("a")], [srv_of("a"), txt_of("a"), host_nsec_of("a")]),
+    unicast([address_of("a")]),
+  ]
+}
+
+test "a record that was just multicast brings nothing, and only a unicast answer brings it" {
+  var responder = with_settled(["a"])
+  expect responder.ask([ask_for(srv_of("a"))], host_records_of("a")) == [multicast([srv_of("a")])]
+  expect responder.ask([ask_for(srv_of("a"))]).is_empty()
+  expect responder.ask([ask_for(srv_of("a")), ask_for(ptr_of("a"), true)])
+    == [unicast([ptr_of("a")], details_of("a"))]
+  expect responder.ask([ask_for(ptr_of("a"))]) == [multicast([ptr_of("a")], details_of("a")[1..])]
+}
+
+test "a multicast additional record starts its own gap" {
+  is_probe = each(false, true)
+  authority: List<Record> = if is_probe { [address_of("other")] } else { [] }
+  var responder = with_settled(["a"])
+  questions = details_of("a").map(record => ask_for(record))
+  _ = responder.ask([ask_for(ptr_of("a"))])
+  _ = responder.tick(if is_probe { 249 } else { 999 })
+  expect responder.ask(questions, authority: authority).is_empty()
+  _ = responder.tick(1)
+  expect responder.ask(questions, authority: authority) == [multicast(details_of("a"))]
+}
+
+test "a browse of 64 pumps gets ten packets of six devices and one of four" {
+  ids = List.filled_by(64, index => Id("p{index.zero_pad(2)}"))
+  var responder = with_settled(ids)
+  sent = responder.ask([question("_tank._tcp.local", 12)])
+  expect sent == ids.chunks(6)
+    .map(six => multicast(six.map(id => ptr_of(id)), six.flat_map(id => details_of(id))))
+  expect sent[0] is :multicast(packet) and packet.bytes.size == 1218
 }

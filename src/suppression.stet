@@ -14,7 +14,13 @@ pub fn unsuppressed(selected: [Record], known_answers: [Record]) -> List<Record>
     }
   }
 
-  selected.filter(record => not known_answers.any(known => suppresses(known, record)))
+  selected.filter(record => not knows(known_answers, record))
+}
+
+pub fn knows(known_answers: [Record], record: Record) -> Bool {
+  claim result == is_known(record, known_answers)
+
+  known_answers.any(known => suppresses(known, record))
 }
 
 fn suppresses(known: Record, record: Record) -> Bool {

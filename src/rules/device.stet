@@ -64,13 +64,19 @@ pub spec fn Device.is_after_answers(self, was: Device, query: Query) -> Bool {
   @is_same_device(was)
     and @pending == was.pending
     and @conflict_count == was.conflict_count
-    and @history == was.history.after_multicast(was.multicast_answers(query))
+    and @history == was.history.after_multicast(was.reply_to(query).multicast.records())
 }
 
 pub spec fn Device.reply_to(self, query: Query) -> Reply {
   Reply {
-    multicast: Bundle { answers: @multicast_answers(query) },
-    unicast: Bundle { answers: @unicast_answers(query) },
+    multicast: Bundle {
+      answers: @multicast_answers(query),
+      additional: @identity.records.filter(record => @adds_by_multicast(record, query)),
+    },
+    unicast: Bundle {
+      answers: @unicast_answers(query),
+      additional: @identity.records.filter(record => @adds_by_unicast(record, query)),
+    },
   }
 }
 
@@ -86,12 +92,29 @@ spec fn Device.unicasts(self, record: Record, query: Query) -> Bool {
   @owes(record, query) and @asks_unicast(query, record)
 }
 
-// The limit on multicasts is read from what was sent, and not from the ages that the code keeps.
 spec fn Device.multicasts(self, record: Record, query: Query) -> Bool {
-  gap_ms = if query.authority.is_empty() { 1000 } else { 250 }
-  @owes(record, query)
-    and not @asks_unicast(query, record)
-    and not @history.has_multicast_within(record, gap_ms)
+  @owes(record, query) and not @asks_unicast(query, record) and not @is_within_gap(record, query)
+}
+
+// The limit on multicasts is read from what was sent, and not from the ages that the code keeps.
+spec fn Device.is_within_gap(self, record: Record, query: Query) -> Bool {
+  @history.has_multicast_within(record, if query.authority.is_empty() { 1000 } else { 250 })
+}
+
+spec fn Device.adds_by_multicast(self, record: Record, query: Query) -> Bool {
+  @is_brought(record, @multicast_answers(query), query) and not @is_within_gap(record, query)
+}
+
+spec fn Device.adds_by_unicast(self, record: Record, query: Query) -> Bool {
+  @is_brought(record, @unicast_answers(query), query) and not @adds_by_multicast(record, query)
+}
+
+// Whether one of these answers brings the record, and it's neither known nor an answer (R18).
+spec fn Device.is_brought(self, record: Record, answers: [Record], query: Query) -> Bool {
+  (any answer in answers { @identity.brought_by(answer).has(record) })
+    and not suppression.is_known(record, query.known_answers)
+    and not @multicasts(record, query)
+    and not @unicasts(record, query)
 }
 
 // Whether a query selects this record of the device's (R8), and doesn't already know it (R9).

@@ -48,6 +48,15 @@ pub spec fn Identity.is_selected(self, record: Record, asked: Question) -> Bool 
   }
 }
 
+// R18's table.
+pub spec fn Identity.brought_by(self, answer: Record) -> [Record] {
+  opaque
+  [ptr, srv, txt, address, _, host_nsec] = @records
+  if answer == ptr { return [srv, txt, address, host_nsec] }
+  if answer == srv { return [address, host_nsec] }
+  if answer == address { [host_nsec] } else { [] }
+}
+
 // The host name decides, and the instance name only if the rival ties there or is silent (R12).
 pub spec fn Identity.loses_to(self, rival_records: [Record]) -> Bool {
   opaque

@@ -33,6 +33,8 @@ pub spec fn Bundle.is_sendable(self) -> Bool {
     and 12 + @size() <= 1400
 }
 
+pub spec fn Bundle.records(self) -> [Record] { @answers + @additional }
+
 spec fn Bundle.size(self) -> Int {
   @answers.sum(wire.record_size) + @additional.sum(wire.record_size)
 }
