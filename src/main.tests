@@ -352,3 +352,65 @@ test "a record of another class doesn't shorten R10's gap, but its data can be m
     expect send("other", "POST / HTTP/1.1\n") == "ERR unknown-command\n"
   })
 }
+
+// The records of b-2 as a response has them.
+const ptr_of_b_2 = "055f74616e6b045f746370056c6f63616c00000c0001000011940016"
+  + "03622d32055f74616e6b045f746370056c6f63616c00"
+
+const srv_of_b_2 = "03622d32055f74616e6b045f746370056c6f63616c0000218001000000780011"
+  + "00000000005003622d32056c6f63616c00"
+
+const txt_of_b_2 =
+  "03622d32055f74616e6b045f746370056c6f63616c000010800100001194000a096b696e643d70756d70"
+
+const address_of_b_2 = "03622d32056c6f63616c00000180010000007800040a000006"
+
+const instance_nsec_of_b_2 = "03622d32055f74616e6b045f746370056c6f63616c00002f800100000078001d"
+  + "03622d32055f74616e6b045f746370056c6f63616c0000050000800040"
+
+const host_nsec_of_b_2 = "03622d32056c6f63616c00002f800100000078000e03622d32056c6f63616c00000140"
+
+test "an app gets everything in one reply, including what a device lacks" with scenarios {
+  with_server(() => {
+    rival_address = "03622d32056c6f63616c00000180010000007800040a0000c8"
+    _ = send("hub", "ADD b pump 10.0.0.6 80\n")
+    _ = send("hub", "RECV 0000840000000001000000000162056c6f63616c00000180010000007800040a0000c8\n")
+    _ = send("hub", "TICK 250\n".repeat(4))
+
+    // The answer to a probe for the address multicasts the host's NSEC too.
+    probe = "00000000000100000001000003622d32056c6f63616c0000010001"
+      + "0178056c6f63616c00000100010000007800040a000009"
+    expect send("hub", "RECV {probe}\n")
+      == "OK M:000084000000000100000001{address_of_b_2}{host_nsec_of_b_2}\n"
+
+    browse = "055f74616e6b045f746370056c6f63616c00000c8001"
+    expect send("hub", "RECV 000000000001000000000000{browse}\n")
+      == "OK U:000084000000000100000004{ptr_of_b_2}"
+        + "{srv_of_b_2}{txt_of_b_2}{address_of_b_2}{host_nsec_of_b_2}\n"
+
+    ipv6 = "03622d32056c6f63616c00001c0001"
+    expect send("hub", "RECV 000000000001000000000000{ipv6}\n") == "OK\n"
+    expect send("hub", "TICK 1000\n") == "OK M:{announcement_of_b_2}\n"
+
+    // These ask for the instance's A and SRV, by unicast.
+    at_instance = "03622d32055f74616e6b045f746370c01000018001" + "c01b00218001"
+    expect send("hub", "RECV 000000000003000000000000{ipv6}{at_instance}\n")
+      == "OK M:000084000000000100000000{host_nsec_of_b_2}"
+        + " U:000084000000000200000001{srv_of_b_2}{instance_nsec_of_b_2}{address_of_b_2}\n"
+
+    // The SRV and the TXT have half their TTLs, and the A has a second less.
+    known = "03622d32c00c002100010000003c000c00000000005003622d32c017"
+      + "c02200100001000008ca000a096b696e643d70756d70"
+      + "c038000100010000003b00040a000006"
+    expect send("hub", "RECV 000000000001000300000000{browse}{known}\n")
+      == "OK U:000084000000000100000002{ptr_of_b_2}{address_of_b_2}{host_nsec_of_b_2}\n"
+
+    // Once it's probing again, only another host's NSEC conflicts with it.
+    response = "RECV 000084000000000100000000"
+    rival_nsec = "03622d32056c6f63616c00002f800100000078001103622d32056c6f63616c00000440000008"
+    expect send("hub", "{response}{rival_address}\n") == "OK M:{probe_of_b_2}\n"
+    expect send("hub", "{response}{host_nsec_of_b_2}\n") == "OK\n"
+    expect send("hub", "{response}{rival_nsec}\n")
+      == "OK M:{probe_of_b_2.replace("03622d32", "03622d33")}\n"
+  })
+}

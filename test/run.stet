@@ -47,6 +47,13 @@ fn packets_for(hub: net.Conn, line: Str) -> List<List<u8>> {
   packets
 }
 
+// Returns how many answers the packets have, and how many additional records.
+fn counts_in(packets: [List<u8>]) -> (Int, Int) {
+  answers = packets.sum(packet => Int(packet.be16(6) else panic("no header")))
+  additional = packets.sum(packet => Int(packet.be16(10) else panic("no header")))
+  (answers, additional)
+}
+
 fn longest_id(index: Int) -> Text { index.zero_pad(40) }
 
 // The rest of these build packets in hex.
@@ -87,8 +94,18 @@ fn check_largest_packets(hub: net.Conn) {
   }
 
   responses = packets_for(hub, largest_recv("0000", :questions, questions, "c00c00ff8001"))
-  answer_count = responses.sum(packet => Int(packet.be16(6) else panic("no header")))
-  if answer_count != 256 { panic("every record should be sent once") }
+  if counts_in(responses) != (256, 64) { panic("every record should be sent once") }
+
+  // A browse by multicast brings four records for each device, and a second one gets nothing.
+  browse = largest_recv("0000", :questions, [name("_tank._tcp.local") + "000c0001"], "c00c000c0001")
+  _ = packets_for(hub, "TICK 1000")
+  if counts_in(packets_for(hub, browse)) != (64, 256) { panic("a browse should bring the rest") }
+  check_reply(hub, browse, "OK")
+
+  // Every name lacks an IPv6 address.
+  lacking = questions[1..].map(question => question.replace("00ff8001", "001c8001"))
+  denials = packets_for(hub, largest_recv("0000", :questions, lacking, "c00c001c8001"))
+  if counts_in(denials) != (128, 0) { panic("every NSEC should be sent once") }
 
   // Each pointer here expands to a name of 255 bytes.
   longest_name = name("x.".repeat(126) + "x")
