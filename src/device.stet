@@ -189,7 +189,29 @@ pub fn Device.answer(edit self, query: Query) -> Reply {
   var reply = @answers_to(query)
   @add_additional_records(query, edit reply)
   for at, record in @identity.records {
+    invariant identical(self, Device { ..old self, multicast_ages_ms: @multicast_ages_ms })
+    invariant every i in 0..6 {
+      @multicast_ages_ms[i]
+        == if i < at and reply.multicast.records().has(@identity.records[i]) {
+          0
+        } else {
+          (old @multicast_ages_ms)[i]
+        }
+    }
+
     if reply.multicast.has(record) { @multicast_ages_ms[at] = 0 }
+  }
+
+  prove every i in 0..6 {
+    @history.after_multicast(reply.multicast.records())
+      .gives_age(@identity.records[i], @multicast_ages_ms[i])
+  } by {
+    history.age_after_multicast(
+      @history,
+      reply.multicast.records(),
+      @identity.records[i],
+      (old @multicast_ages_ms)[i],
+    )
   }
 
   @history = proof_only(@history.after_multicast(reply.multicast.records()))
@@ -237,10 +259,16 @@ fn Device.add_additional_records(self, query: Query, edit reply: Reply) {
     invariant reply.multicast.additional == done.filter(own => @adds_by_multicast(own, query))
     invariant reply.unicast.additional == done.filter(own => @adds_by_unicast(own, query))
 
+    prove reply.multicast.answers.has(record) == @multicasts(record, query)
+    prove reply.unicast.answers.has(record) == @unicasts(record, query)
     if reply.multicast.answers.has(record) or reply.unicast.answers.has(record) { continue }
     by_multicast = reply.multicast.answers.any(answer => @identity.brings(answer, record))
       and @multicast_ages_ms[at] >= gap_ms(query)
     by_unicast = reply.unicast.answers.any(answer => @identity.brings(answer, record))
+    prove (by_multicast and not suppression.is_known(record, query.known_answers))
+      == @adds_by_multicast(record, query)
+    prove (by_unicast and not suppression.is_known(record, query.known_answers))
+      == @is_brought(record, @unicast_answers(query), query)
     if not (by_multicast or by_unicast) or suppression.knows(query.known_answers, record) {
       continue
     }

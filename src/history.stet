@@ -48,3 +48,8 @@ pub spec fn History.gives_age(self, record: Record, age_ms: Int) -> Bool {
     and not @has_multicast_within(record, age_ms)
     and (age_ms == 1000 or @has_multicast_within(record, age_ms + 1))
 }
+
+pub proof fn age_after_multicast(was: History, sent: [Record], record: Record, age_ms: Int) {
+  require was.gives_age(record, age_ms), every earlier in was.multicasts { earlier.at <= was.now }
+  claim was.after_multicast(sent).gives_age(record, if sent.has(record) { 0 } else { age_ms })
+}

@@ -101,7 +101,9 @@ pub fn Identity.selects(self, asked: Question, record: Record) -> Bool {
   claim if @records.has(record) { result == @is_selected(record, asked) }
 
   if record.record_type != dns.type_nsec { return asked.selects(record) }
-  dns.names_match(asked.name, record.name) and not @unique_records().any(own => asked.selects(own))
+  asked.record_type != dns.type_any
+    and dns.names_match(asked.name, record.name)
+    and not @unique_records().any(own => asked.selects(own))
 }
 
 // Whether one of the device's answers brings this record of its as an additional one (R18).

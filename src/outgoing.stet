@@ -1,5 +1,5 @@
 // Writes the packets that the hub transmits.
-part rules/outgoing
+part rules/outgoing, proofs/outgoing
 
 import codec
 import ./dns { Question, Record }
@@ -63,6 +63,7 @@ pub fn response(answers: [Record], additional: [Record] = []) -> Datagram {
   proved require every record in additional { wire.is_record(record) }
   claim result.bytes == wire.response(answers, additional)
   claim wire.has_response(result.bytes, answers, additional)
+  claim never panics
 
   var packet = header(response_flags, answers: answers.size, additional: additional.size)
   put_response_section(edit packet, answers)
@@ -105,6 +106,7 @@ pub fn answers_to_send(multicast: [Bundle], unicast: [Bundle]) -> List<Transmiss
 
 // Spreads bundles over responses, each of which takes them until the next wouldn't fit (R11).
 fn batches(bundles: [Bundle]) -> List<[Bundle]> {
+  proved require every bundle in bundles { bundle.is_sendable() }
   claim is_packing(result, bundles)
 
   var full = List<[Bundle]>(), first = 0, packet_size = header_size
@@ -134,9 +136,19 @@ fn batches(bundles: [Bundle]) -> List<[Bundle]> {
 }
 
 fn section_size(records: [Record]) -> Int {
+  proved require records.sum(wire.record_size) <= 1400
   claim result == records.sum(wire.record_size)
+  claim never panics
 
-  records.sum(record => record.name.size + record_fields_size + record.data.size)
+  var size = 0
+  for at, record in records {
+    invariant size == records[..at].sum(wire.record_size)
+
+    prove records[..at + 1].sum(wire.record_size) <= records.sum(wire.record_size)
+    size += record.name.size + record_fields_size + record.data.size
+  }
+
+  size
 }
 
 fn header(
@@ -157,6 +169,7 @@ fn header(
 }
 
 fn put_response_section(edit packet: List<u8>, records: [Record]) {
+  proved require every record in records { wire.is_record(record) }
   claim packet == old packet + wire.section(records, true)
 
   for at, record in records {

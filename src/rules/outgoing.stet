@@ -58,7 +58,7 @@ spec fn is_packing(parts: [List<Bundle>], bundles: [Bundle]) -> Bool {
 }
 
 spec fn response_of(batch: [Bundle]) -> [u8] {
-  claim result.size == 12 + batch.sum(bundle => bundle.size())
+  claim result.size == 12 + batch.sum(bundle => bundle.size()) by { sizes_add_up(batch) }
 
   wire.response(
     batch.flat_map(bundle => bundle.answers),
