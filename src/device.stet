@@ -1,7 +1,7 @@
 // One device, as it probes for a label, announces it and answers for it.
 //
 // Times are kept relative to now, so there's no clock to overflow.
-part rules/device
+part rules/device, proofs/device
 
 import ./dns { Record }
 import ./equipment { Equipment }
@@ -178,6 +178,9 @@ pub fn Device.answer(edit self, query: Query) -> Reply {
       result.multicast.answers.has(record) or result.unicast.answers.has(record)
     }
   }
+
+  // An app that's told of the device is told how to connect to it.
+  claim (old self).lists_in_full(result, query) by { listing_is_full(old self, query) }
 
   // No flood of queries gets a record multicast again within 250 ms.
   claim every record in result.multicast.records() {

@@ -38,6 +38,13 @@ pub type Identity {
     and @records[5].data == @host_name + [0x00, 0x01, 0x40]
   claim every record in @records { wire.is_record(record) and wire.record_size(record) <= 200 }
 
+  // A negative answer never denies a type of record that the device has at that name.
+  claim every negative in @records[4..] {
+    every own in @records[..4] {
+      if dns.is_same_name(own.name, negative.name) { lists_type(negative, own.record_type) }
+    }
+  }
+
 pub fn Identity.new(equipment: Equipment, label: Str) -> Identity {
   proved require 1 <= label.size <= 63
   claim result.label == label and result.describes(equipment)
@@ -99,6 +106,9 @@ pub fn Identity.goodbye(self) -> Datagram {
 // name that no other record does.
 pub fn Identity.selects(self, asked: Question, record: Record) -> Bool {
   claim if @records.has(record) { result == @is_selected(record, asked) }
+
+  // An NSEC denies the type that it's sent in answer to.
+  claim if result and @records[4..].has(record) { not lists_type(record, asked.record_type) }
 
   if record.record_type != dns.type_nsec { return asked.selects(record) }
   asked.record_type != dns.type_any

@@ -130,6 +130,22 @@ spec fn Device.asks_unicast(self, query: Query, record: Record) -> Bool {
   }
 }
 
+// Whether a bundle with the device's PTR has its port, kind and address too, unless the app knows
+// them or the other bundle has them. Only a multicast one may lack a record that was just
+// multicast.
+pub spec fn Device.lists_in_full(self, reply: Reply, query: Query) -> Bool {
+  opaque
+  ptr = @identity.records[0]
+  every record in @identity.records[1..4] {
+    suppression.is_known(record, query.known_answers)
+      or reply.records().has(record)
+      or not reply.records().has(ptr)
+      or (not reply.unicast.records().has(ptr) and @is_within_gap(record, query))
+  }
+}
+
+pub spec fn Reply.records(self) -> [Record] { @multicast.records() + @unicast.records() }
+
 // A probing device that loses restarts in a second under the same label. Nothing else changes
 // (R12).
 pub spec fn Device.is_after_rival(self, was: Device, authority: [Record]) -> Bool {

@@ -18,6 +18,15 @@ pub spec fn Identity.describes(self, equipment: Equipment) -> Bool {
     and @records[3].data == equipment.address[..]
 }
 
+// Whether an app finds this type in an NSEC's bitmap, which follows the name (RFC 4034, 4.1.2). The
+// bitmap is window 0, its length, and then a bit for each type, from each byte's top bit down.
+spec fn lists_type(negative: Record, record_type: Int) -> Bool {
+  bitmap = negative.data.slice(negative.name.size, negative.data.size) else return false
+  if bitmap.size < 2 or bitmap[0] != 0 or bitmap[1] != bitmap.size - 2 { return false }
+  bits = bitmap[2..].get(record_type / 8) else return false
+  record_type >= 0 and Int(bits) / [128, 64, 32, 16, 8, 4, 2, 1][record_type % 8] % 2 == 1
+}
+
 // The questions of a probe (R4).
 pub spec fn Identity.questions(self) -> [Question] {
   [
