@@ -84,6 +84,15 @@ pub spec fn is_same_record(a: Record, b: Record) -> Bool {
     }
 }
 
+// How many of the records are the same as this one.
+pub spec fn copies_of(record: Record, records: [Record]) -> Int {
+  records.count(each => is_same_record(each, record))
+}
+
+pub spec fn has_no_capitals(text: [u8]) -> Bool {
+  every c in text { c < 'A' or c > 'Z' }
+}
+
 spec fn is_same_letter(a: u8, b: u8) -> Bool {
   a == b or ('A' <= a <= 'Z' and b == a + 32) or ('A' <= b <= 'Z' and a == b + 32)
 }

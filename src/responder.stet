@@ -1,9 +1,10 @@
 // The state that all connections share, and what each command does to it.
-part rules/responder
+part rules/responder, proofs/responder
 
 import ./device { Device, Elapsed, Status }
 import ./dns { Record }
 import ./equipment { Equipment, Id }
+import ./identity
 import ./incoming { Packet, Query }
 import ./outgoing { Bundle, Transmission }
 import ./refusal { Refusal }
@@ -102,6 +103,11 @@ pub fn Responder.receive(edit self, packet: Packet) -> List<Transmission> {
 
 fn Responder.hear_query(edit self, query: Query) -> List<Transmission> {
   claim @is_after_query(old self, query, result)
+
+  // That reply has no record twice.
+  claim every record: Record { copies_sent(record, old @devices, query) <= 1 } by {
+    no_record_twice(old @devices, query, record)
+  }
 
   sent = answer(edit @devices, query)
   for edit device in @devices { device.hear_rival(query.authority) }

@@ -20,3 +20,56 @@ proof fn listing_is_full(own: Device, query: Query) {
         or own.adds_by_unicast(record, query))
   }
 }
+
+// A record has one place at most, among the answers and additional records of both routes.
+pub proof fn reply_has_no_repeat(own: Device, query: Query, record: Record) {
+  claim dns.copies_of(record, own.reply_to(query).records())
+    <= dns.copies_of(record, own.identity.records)
+
+  records = own.identity.records
+  add_filters(
+    records,
+    record,
+    each => own.multicasts(each, query),
+    each => own.adds_by_multicast(each, query),
+  )
+  add_filters(
+    records,
+    record,
+    each => own.unicasts(each, query),
+    each => own.adds_by_unicast(each, query),
+  )
+  add_filters(
+    records,
+    record,
+    each => own.multicasts(each, query) or own.adds_by_multicast(each, query),
+    each => own.unicasts(each, query) or own.adds_by_unicast(each, query),
+  )
+}
+
+proof fn add_filters(
+  records: [Record],
+  record: Record,
+  a: fn(Record) -> Bool,
+  b: fn(Record) -> Bool,
+) {
+  require every each in records { not (a(each) and b(each)) }
+  claim dns.copies_of(record, records.filter(a) + records.filter(b))
+    == dns.copies_of(record, records.filter(each => a(each) or b(each)))
+
+  if records.last() is some(last) {
+    earlier = records[..records.size - 1]
+    add_filters(earlier, record, a, b)
+    prove records == earlier + [last]
+    filter_join(earlier, [last], a)
+    filter_join(earlier, [last], b)
+    filter_join(earlier, [last], each => a(each) or b(each))
+  }
+}
+
+pub proof fn label_has_no_capitals(own: Device) {
+  claim dns.has_no_capitals(own.identity.label)
+
+  prove dns.has_no_capitals(own.equipment.id)
+  prove dns.has_no_capitals(signed_decimal(own.label_number))
+}

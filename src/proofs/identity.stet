@@ -1,4 +1,4 @@
-// The lemmas behind exactly_one_loses.
+// The lemmas behind exactly_one_loses, and that no two records are the same.
 part of identity
 
 proof fn probe_reads_back(own: Identity) {
@@ -30,4 +30,47 @@ proof fn own_claims(own: Identity) {
     == claims_on(own.instance_name, own.records[..4])
   claim claims_on(own.host_name, own.records[..4]).sorted() == [(1, own.records[3].data)]
   claim claims_on(own.instance_name, own.records[..4]).sorted() == service_claims(own)
+}
+
+pub proof fn records_differ(own: Identity, record: Record) {
+  claim dns.copies_of(record, own.records) <= 1
+}
+
+// Every record has its device's label, at the start of its name or else of a PTR's data.
+pub proof fn no_record_is_shared(a: Identity, b: Identity, record: Record) {
+  require a.label != b.label, dns.has_no_capitals(a.label), dns.has_no_capitals(b.label)
+  claim dns.copies_of(record, a.records) == 0 or dns.copies_of(record, b.records) == 0
+
+  if dns.copies_of(record, a.records) > 0 and dns.copies_of(record, b.records) > 0 {
+    label_is_in(a, record)
+    label_is_in(b, record)
+    prove a.label.size == b.label.size
+    prove every i in 0..a.label.size { a.label.bytes[i] == b.label.bytes[i] }
+  }
+}
+
+proof fn label_is_in(own: Identity, record: Record) {
+  require dns.copies_of(record, own.records) > 0
+  claim begins_with_label(
+    if record.record_type == 12 { record.data } else { record.name },
+    own.label,
+  )
+
+  prove every each in own.records {
+    if dns.is_same_record(each, record) {
+      begins_with_label(if record.record_type == 12 { record.data } else { record.name }, own.label)
+    }
+  } by {
+    ours = if record.record_type == 12 { each.data } else { each.name }
+    theirs = if record.record_type == 12 { record.data } else { record.name }
+    prove ours == own.instance_name or ours == own.host_name
+    prove dns.is_same_name(ours, theirs)
+    prove ours[0] == own.label.size and ours[1..1 + own.label.size] == own.label
+  }
+}
+
+spec fn begins_with_label(name: [u8], label: [u8]) -> Bool {
+  name.size > label.size
+    and name[0] == label.size
+    and dns.is_same_name(label, name[1..1 + label.size])
 }

@@ -43,6 +43,12 @@ spec fn unless_empty(bundle: Bundle) -> [Bundle] {
   if bundle == Bundle {} { [] } else { [bundle] }
 }
 
+// How many times the reply to a query has this record, in any section and by either route.
+spec fn copies_sent(record: Record, devices: [Device], query: Query) -> Int {
+  bundles = multicast_bundles(devices, query) + unicast_bundles(devices, query)
+  bundles.sum(bundle => dns.copies_of(record, bundle.records()))
+}
+
 // The first probes of the devices that these records restart, if they don't have to wait.
 spec fn new_probes(was: [Device], now: [Device], records: [Record]) -> [List<u8>] {
   range_list(0, was.size).flat_map(i => new_probe(was, now, records, i))
