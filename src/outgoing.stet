@@ -111,13 +111,12 @@ fn batches(bundles: [Bundle]) -> List<[Bundle]> {
 
   var full = List<[Bundle]>(), first = 0, packet_size = header_size
   for at, bundle in bundles {
-    invariant 0 <= first <= at and (first < at or (at == 0 and full.is_empty()))
-
     spec batch = bundles[first..at]
 
     invariant full.flat_map(each => each) == bundles[..first]
     invariant packet_size == response_of(batch).size
-    invariant batch.size <= 1 or packet_size <= 1400
+
+    // Each finished batch fits, and was closed only because the next bundle didn't.
     invariant every each in full { each.size == 1 or (each.size > 1 and fits(each)) }
     invariant if full.last() is some(last) { not fits(last + [bundles[first]]) }
 
@@ -141,10 +140,7 @@ fn section_size(records: [Record]) -> Int {
   claim never panics
 
   var size = 0
-  for at, record in records {
-    invariant size == records[..at].sum(wire.record_size)
-
-    prove records[..at + 1].sum(wire.record_size) <= records.sum(wire.record_size)
+  for record in records {
     size += record.name.size + record_fields_size + record.data.size
   }
 

@@ -111,6 +111,9 @@ fn Responder.hear_query(edit self, query: Query) -> List<Transmission> {
 
   sent = answer(edit @devices, query)
   for edit device in @devices { device.hear_rival(query.authority) }
+
+  // A live device only answers, and a probing one only hears its rivals.
+  prove every i, device in @devices { device.is_after_query((old @devices)[i], query) }
   sent
 }
 

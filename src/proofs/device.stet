@@ -67,9 +67,4 @@ proof fn add_filters(
   }
 }
 
-pub proof fn label_has_no_capitals(own: Device) {
-  claim dns.has_no_capitals(own.identity.label)
-
-  prove dns.has_no_capitals(own.equipment.id)
-  prove dns.has_no_capitals(signed_decimal(own.label_number))
-}
+pub proof fn label_has_no_capitals(own: Device) { claim dns.has_no_capitals(own.identity.label) }

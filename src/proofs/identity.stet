@@ -42,10 +42,9 @@ pub proof fn no_record_is_shared(a: Identity, b: Identity, record: Record) {
   claim dns.copies_of(record, a.records) == 0 or dns.copies_of(record, b.records) == 0
 
   if dns.copies_of(record, a.records) > 0 and dns.copies_of(record, b.records) > 0 {
+    // The record would then begin with both labels.
     label_is_in(a, record)
     label_is_in(b, record)
-    prove a.label.size == b.label.size
-    prove every i in 0..a.label.size { a.label.bytes[i] == b.label.bytes[i] }
   }
 }
 
@@ -62,9 +61,6 @@ proof fn label_is_in(own: Identity, record: Record) {
     }
   } by {
     ours = if record.record_type == 12 { each.data } else { each.name }
-    theirs = if record.record_type == 12 { record.data } else { record.name }
-    prove ours == own.instance_name or ours == own.host_name
-    prove dns.is_same_name(ours, theirs)
     prove ours[0] == own.label.size and ours[1..1 + own.label.size] == own.label
   }
 }

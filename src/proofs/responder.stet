@@ -12,7 +12,6 @@ proof fn no_record_twice(devices: [Device], query: Query, record: Record) {
     earlier = devices[..devices.size - 1]
     no_record_twice(earlier, query, record)
     copies_add_up(earlier, last, query, record)
-    prove devices == earlier + [last]
     device.reply_has_no_repeat(last, query, record)
     identity.records_differ(last.identity, record)
     device.label_has_no_capitals(last)

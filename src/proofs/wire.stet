@@ -26,11 +26,11 @@ pub proof fn response_reads_back(answers: [Record], additional: [Record]) {
 
   packet = response(answers, additional)
   start = header(0x8400, 0, answers.size, 0, additional.size)
-  prove packet == start + section(answers, true) + section(additional, true)
   parts_appear(packet, 0, start + section(answers, true), section(additional, true))
-  parts_appear(packet, 0, start, section(answers, true))
   header_reads_back(packet, 0x8400, 0, answers.size, 0, additional.size)
   records_read_back(packet, 12, answers, true)
+
+  // The additional section follows the answers.
   records_read_back(packet, 12 + answers.sum(record_size), additional, true)
 }
 
