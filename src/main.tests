@@ -110,6 +110,23 @@ test "a connection that begins as HTTP, TLS or STUN is closed before its command
   })
 }
 
+test "a TLS hello that arrives a byte at a time runs no command" with scenarios {
+  with_server(() => {
+    // The record's length ends in an LF, so it may be refused as a line.
+    hello = concat([[0x16, 3, 1, 2, '\n', 1, 0, 2, 6, 3, 3], "x".repeat(32)])
+    var replies = "", is_closed = false
+    for byte in concat([hello, "\nADD a probe 1.2.3.4 5\n"]) {
+      reply = write_bytes("browser", [byte], 1s)
+      replies.add(reply.bytes().utf8_lossy())
+      is_closed = reply.is_closed()
+      if is_closed { break }
+    }
+
+    expect is_closed and replies.lines().all(line => line == "ERR unknown-command")
+    expect send("hub", "STATUS a\n") == "ERR not-found\n"
+  })
+}
+
 test "a hub that has been quiet for over a minute can still remove its device" with scenarios {
   with_server(() => {
     _ = send("hub", "ADD a probe 10.0.0.5 80\n" + "TICK 250\n".repeat(3) + "TICK 1000\n")
