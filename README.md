@@ -1,6 +1,6 @@
 # Tank device discovery responder
 
-A multicast DNS responder that lets apps find an aquarium's probes and pumps by name. The hub connects over TCP, registers devices, hands in the packets that it hears and reports passing time. Each reply has the packets that the hub should transmit. SPEC.md gives the protocol, and NOTES.md the choices that it left open.
+A multicast DNS responder that lets apps find an aquarium's probes and pumps by name. The hub connects over TCP, registers devices, hands in the packets that it hears and reports passing time. Each reply has the packets that the hub should transmit. One browse tells an app all that it needs to connect, and a question for a record that a device lacks, such as an IPv6 address, gets a negative answer. SPEC.md gives the protocol, and NOTES.md the choices that it left open.
 
 ## Running it
 
@@ -21,9 +21,12 @@ These hold for every command and packet as the server has read it. Reading them 
 - **Labels (P3).** There are never more than 64 devices, and no two share an id or a label. A renamed device takes the least number above its last whose label is free at its turn, and the search for it ends. ADD is refused exactly for a duplicate or a full table, and REMOVE for an unknown id.
 - **Probing.** A device is live only if it has sent three probes under its present label since it last restarted, and waited 250 ms after each. Only then does it answer or say goodbye, and a live device that's removed always says goodbye. ADD and TICK send exactly the probes and announcements that are due, in order of addition (R2, R3).
 - **Tie-break (P1).** Two lists of records tie exactly when they're equal once sorted, and ours loses exactly when it's the earlier. When two probing devices with one label and different records read each other's probes, exactly one restarts, due in a second. With the same records, neither does.
-- **Answers (P2).** The reply to a query has exactly the records that it asks for and doesn't know with half their TTL, less those that R10 holds back, each by the route that R10 gives. That limit is stated on what was really multicast, so no query gets a record multicast again within 250 ms.
-- **Conflicts.** A response restarts exactly the devices that it conflicts with (R13), and renames those that were probing, with R14's wait. A device's own records never conflict with it.
-- **Packets (P5).** Every packet sent is well formed and at most 1400 bytes, and has the bytes that R1, R4 and R15 give. Answers keep their order, and a response is closed only when the next record wouldn't fit (R11).
+- **Answers (P2).** The answers to a query are exactly the records that it selects and doesn't know with half their TTL, less those that R10 holds back, each by the route that R10 gives.
+- **Negative answers (R17).** A question selects an NSEC exactly as R8 says. That NSEC denies the type that was asked for, and lists the type of each of R1's records at its name.
+- **Additional records (R18).** A reply has exactly those that R18 gives. The packet with a device's PTR also has its SRV, TXT and A, apart from any that the app knows or that are elsewhere in the reply. Only a multicast packet may also lack one that was just multicast.
+- **No repeats.** No reply to a query has a record twice, in any section or by either route. R10's limit is stated on what was really multicast, including additional records, so no query gets a device to multicast a record again within 250 ms. A restart keeps that history, and a rename clears it.
+- **Conflicts.** A response restarts exactly the devices that it conflicts with (R13), and renames those that were probing, with R14's wait. A device's own records, including its NSECs, never conflict with it.
+- **Packets (P5).** Every packet sent is well formed and at most 1400 bytes, and has the bytes that R1, R4, R15 and R17 give. Records keep their order, one device's records for one route share a packet, and a response is closed only when the next device's wouldn't fit (R11).
 - **Refusals and time.** A refused command commits no change. Only a TICK moves the devices' clock, and no other command shortens a wait, except by a restart. It's only tested that a TICK's time passes exactly once, and that a line which is too long never runs.
 - **No crash (P4).** Reading any line or packet ends without a panic, and so does acting on a packet. The other commands don't panic either. The exceptions are counting a conflict and finding the next rename number. Those numbers are checked at run time, and would overflow near 2^63.
 
@@ -38,6 +41,7 @@ The claims on probes and multicasts read a history that only proofs have (src/hi
 - src/main.tests covers the spec's examples, line endings, lines that are too long and clients that act at once. test/run.stet runs the built server with 64 devices, 9000-byte packets and 500 clients.
 - Real time closes no connection and moves no device. In src/main.tests, hubs pause for up to a simulated decade before a line, within one or without reading. They still get every reply, other clients are served, and SIGTERM stops the server.
 - When a hub disconnects without reading, each finished line that reached the server runs once, and an unfinished one doesn't (test/hang_up.stet).
+- With no open files left, a newcomer displaces no hub that has finished a line (test/no_room.sh). A TLS hello that arrives a byte at a time runs no command (src/main.tests).
 - A hub that has finished sending keeps its connection until it has its replies (test/half_closed.stet). slow/stalls.stet stalls hubs on the built server for seven real minutes, so the gate leaves it out. Run it by `PROGRAM=$PWD/tmp/main PORT=5300 stet run slow/stalls.stet`.
 
 Outside the code that's proved not to crash, overflow and indexes are checked at run time. A failed check in a command would close that one connection. A change that it interrupts is dropped.
