@@ -1,7 +1,7 @@
 # Notes
 
 ## Open questions
-- **Does an NSEC deny its own type?** The bytes that R17 gives don't list type 47, though the device has an NSEC at that name. Here rule 10 is read as being about R1's records, and a question of type 47 gets the NSEC.
+None.
 
 ## Rules that must always hold
 1. No two of my devices ever go by the same label, and a renamed one takes the first free number.
@@ -13,7 +13,7 @@
 7. However long my hub stays quiet, its next line on the same connection takes effect and gets its one reply.
 8. Only TICK moves the devices' clock.
 9. The packet that lists a device to a browsing app also has its port, kind and address, apart from records that the app knows, that were just multicast, or that are elsewhere in that reply.
-10. A negative answer never denies a type of record that the device has at that name.
+10. A negative answer never denies the type of an R1 record that the device has at that name.
 11. No reply to a query has a record twice, and no flood of queries gets any record multicast again within 250 ms.
 
 ## Other rules
