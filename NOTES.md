@@ -1,7 +1,7 @@
 # Notes
 
 ## Open questions
-None.
+- **Should REMOVE say goodbye for a device that was announced, then renamed, and hasn't been announced under its new label?** Here it leaves with a plain `OK`. No app has heard of the new label, and a goodbye to it before its third probe would break rule 2. The old label now belongs to a rival, or even to another of this hub's devices, whose PTR is the same record, so a goodbye to it would take that device off apps' lists. So the old label's records are left to expire or be replaced, as after any rename.
 
 ## Rules that must always hold
 1. No two of my devices ever go by the same label, and a renamed one takes the first free number.
@@ -15,6 +15,8 @@ None.
 9. The packet that lists a device to a browsing app also has its port, kind and address, apart from records that the app knows, that were just multicast, or that are elsewhere in that reply.
 10. A negative answer never denies the type of an R1 record that the device has at that name.
 11. No reply to a query has a record twice, and no flood of queries gets any record multicast again within 250 ms.
+12. A device that's removed while it checks its announced name again leaves apps' lists, just as a live one does.
+13. A device that has never been announced leaves without a packet.
 
 ## Other rules
 - REMOVE or STATUS with an id of the wrong form gets `ERR bad-argument`, not `ERR not-found`.
