@@ -36,8 +36,9 @@ pub type Device {
   pub readonly equipment: Equipment,
   pub readonly identity: Frozen<Identity>,  // Frozen, since every command copies every device.
   pending: Pending? = Pending { step: :first_probe, wait_ms: 0 },
-  label_number: Int = 1,    // The n of its label id-n, or 1 if it hasn't been renamed.
+  label_number: Int = 1,  // The n of its label id-n, or 1 if it hasn't been renamed.
   conflict_count: Int = 0,  // Counted since it was added or last went live.
+  pub readonly is_announced: Bool = false,  // Whether apps have been told of its present label.
 
   // How long ago each record was last multicast, counted only as far as the longest gap.
   multicast_ages_ms: [Int; 6] = never_multicast,
@@ -87,6 +88,7 @@ pub Device is Equal {
       pending,
       label_number,
       conflict_count,
+      is_announced,
       multicast_ages_ms,
       history: _,
     } = other
@@ -96,6 +98,7 @@ pub Device is Equal {
       and @pending == pending
       and @label_number == label_number
       and @conflict_count == conflict_count
+      and @is_announced == is_announced
       and @multicast_ages_ms == multicast_ages_ms
   }
 }
@@ -148,6 +151,7 @@ pub fn Device.run_due_step(edit self) -> Datagram? {
       packet
     }
     :first_announcement | :second_announcement => {
+      @is_announced = true
       for at in 0..@identity.announced_records().size { @multicast_ages_ms[at] = 0 }
       @history = proof_only(@history.after_multicast(@identity.announced_records()))
       @identity.announcement()
@@ -312,6 +316,7 @@ pub fn Device.resolve_conflict(edit self, labels_in_use: [Text]) {
   if is_renamed {
     @label_number = rename.next_number(@equipment.id, @label_number, labels_in_use)
     @identity = Frozen.of(Identity.new(@equipment, rename.numbered(@equipment.id, @label_number)))
+    @is_announced = false
     @multicast_ages_ms = never_multicast
     @history = proof_only(@history.after_rename())
   }

@@ -427,7 +427,38 @@ test "an app gets everything in one reply, including what a device lacks" with s
     rival_nsec = "03622d32056c6f63616c00002f800100000078001103622d32056c6f63616c00000440000008"
     expect send("hub", "{response}{rival_address}\n") == "OK M:{probe_of_b_2}\n"
     expect send("hub", "{response}{host_nsec_of_b_2}\n") == "OK\n"
-    expect send("hub", "{response}{rival_nsec}\n")
-      == "OK M:{probe_of_b_2.replace("03622d32", "03622d33")}\n"
+    expect send("hub", "{response}{rival_nsec}\n") == "OK M:{for_b_3(probe_of_b_2)}\n"
+  })
+}
+
+const goodbye_of_b_3 = "000084000000000400000000"
+  + "055f74616e6b045f746370056c6f63616c00000c0001000000000016"
+  + "03622d33055f74616e6b045f746370056c6f63616c00"
+  + "03622d33055f74616e6b045f746370056c6f63616c0000218001000000000011"
+  + "00000000005003622d33056c6f63616c00"
+  + "03622d33055f74616e6b045f746370056c6f63616c000010800100000000000a096b696e643d70756d70"
+  + "03622d33056c6f63616c00000180010000000000040a000006"
+
+fn for_b_3(hex_for_b_2: Str) -> Text { hex_for_b_2.replace("03622d32", "03622d33") }
+
+test "a device that's removed while it probes again says goodbye" with scenarios {
+  with_server(() => {
+    rival_address = "03622d32056c6f63616c00000180010000007800040a0000c8"
+    conflict = "RECV 000084000000000100000000{rival_address}\n"
+    _ = send("hub", "ADD b pump 10.0.0.6 80\n")
+    _ = send("hub", "RECV 0000840000000001000000000162056c6f63616c00000180010000007800040a0000c8\n")
+    _ = send("hub", "TICK 250\n".repeat(3) + conflict.repeat(2))
+
+    for packet in [probe_of_b_2, probe_of_b_2, announcement_of_b_2] {
+      expect send("hub", "TICK 250\n") == "OK M:{for_b_3(packet)}\n"
+    }
+
+    expect send("hub", for_b_3(conflict)) == "OK M:{for_b_3(probe_of_b_2)}\n"
+    rival_probe = "00000000000100000001000003622d33056c6f63616c0000ff8001"
+      + "03622d33056c6f63616c00000100010000007800040a0000c8"
+    expect send("hub", "RECV {rival_probe}\n") == "OK\n"
+    expect send("hub", "REMOVE b\n") == "OK M:{goodbye_of_b_3}\n"
+    expect send("hub", "ADD b pump 10.0.0.6 80\n") == "OK M:{probe_of_b}\n"
+    expect send("hub", "REMOVE b\n") == "OK\n"
   })
 }

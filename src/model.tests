@@ -14,6 +14,7 @@ pub data Device {
   step: Int = 1,  // This is 6 when no step remains.
   number: Int = 1,
   conflicts: Int = 0,
+  announced_labels: List<Text> = [],
   multicast_at: Map<(Labels, Int), Int> = Map(),  // by name and type
 }
 
@@ -121,7 +122,7 @@ fn Model.add(edit self, id: Str, kind: Str, address: [u8; 4], port: u16) -> Text
 fn Model.remove(edit self, id: Str) -> Text {
   at = @devices.find_where(device => device.id == id) else return "ERR not-found"
   device = @devices.remove(at)
-  if not device.is_live() { return "OK" }
+  if not device.announced_labels.has(device.label) { return "OK" }
   "OK" + field("M", response(device.records().map(record => Entry { ..record, ttl: 0 })))
 }
 
@@ -161,6 +162,7 @@ fn Model.run_steps(edit self) -> Text {
       fields += field("M", device.probe())
     } else {
       fields += field("M", response(device.records()))
+      device.announced_labels.push_unique(device.label)
       for record in device.records() { device.multicast_at[(record.name, record.kind)] = @clock }
     }
 

@@ -80,7 +80,7 @@ pub fn Responder.remove(edit self, id: Id) -> List<Transmission> fails Refusal {
   }
 
   device = @devices.remove(@position_of(id))
-  if device.is_live() { [:multicast(device.identity.goodbye())] } else { [] }
+  if device.is_announced { [:multicast(device.identity.goodbye())] } else { [] }
 }
 
 // Only a response can make a step due, so only that has to run them.

@@ -8,6 +8,7 @@ fn pump(id: Id) -> Equipment {
 fn identity_of(id: Id) -> Identity { Identity.new(pump(id), id) }
 fn probe_of(id: Id) -> Transmission { :multicast(identity_of(id).probe()) }
 fn announcement_of(id: Id) -> Transmission { :multicast(identity_of(id).announcement()) }
+fn goodbye_of(id: Id) -> Transmission { :multicast(identity_of(id).goodbye()) }
 
 fn probing(label: Str, wait_ms: Int) -> Status { Status { label, is_live: false, wait_ms } }
 fn live(label: Str, wait_ms: Int?) -> Status { Status { label, is_live: true, wait_ms } }
@@ -49,9 +50,9 @@ test "a long TICK runs one step of each device, in order of addition" {
   expect responder.status("a") == probing("a", 250)
 }
 
-test "REMOVE frees the id, and only a live device says goodbye" {
+test "REMOVE frees the id, and a live device says goodbye but a new one doesn't" {
   var responder = with_live(["a", "b"])
-  expect responder.remove("a") == [:multicast(identity_of("a").goodbye())]
+  expect responder.remove("a") == [goodbye_of("a")]
   expect responder.remove("a") fails :not_found
   expect responder.add(pump("a")) == [probe_of("a")]
   expect responder.tick(1000) == [announcement_of("b"), probe_of("a")]
@@ -257,6 +258,41 @@ test "a lost tie-break replaces the wait of five seconds with one of a second" {
   expect responder.ask([], authority: [rival_address("a-15")]).is_empty()
   expect responder.status("a") == probing("a-15", 1000)
   expect responder.tick(1000) == [probe_of("a-15")]
+}
+
+test "a device that was announced once or twice says goodbye after any of its new probes" {
+  var responder = if each(false, true) { with_settled(["a"]) } else { with_live(["a"]) }
+  expect responder.hear([rival_address("a")]) == [probe_of("a")]
+  for _ in 0..each(0..3) { expect responder.tick(250) == [probe_of("a")] }
+  has_lost_tie_break = each(false, true)
+  if has_lost_tie_break {
+    expect responder.ask([], authority: [rival_address("a")]).is_empty()
+  }
+
+  expect responder.status("a") == probing("a", if has_lost_tie_break { 1000 } else { 250 })
+  expect responder.remove("a") == [goodbye_of("a")]
+  expect responder.tick(1000).is_empty()
+
+  // The next device with that id is new.
+  expect responder.add(pump("a")) == [probe_of("a")]
+  expect responder.remove("a").is_empty()
+}
+
+test "a device that was never announced leaves without a packet, however far it has probed" {
+  var responder = Responder.new()
+  _ = responder.add(pump("a"))
+  for _ in 0..each(0..3) { expect responder.tick(250) == [probe_of("a")] }
+  if each(false, true) { _ = responder.ask([], authority: [rival_address("a")]) }
+  expect responder.remove("a").is_empty()
+}
+
+test "a renamed device says goodbye only to its new label, once that has been announced" {
+  var responder = with_settled(["a"])
+  expect responder.hear([rival_address("a")]) == [probe_of("a")]
+  expect responder.hear([rival_address("a")]) == [probe_of("a-2")]
+  ticks = each(0..=3)
+  for _ in 0..ticks { _ = responder.tick(250) }
+  expect responder.remove("a") == if ticks == 3 { [goodbye_of("a-2")] } else { [] }
 }
 
 test "a question for a type that a live device's name lacks gets that name's NSEC" {

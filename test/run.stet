@@ -15,6 +15,7 @@ fn main() {
 
   hub = net.connect("127.0.0.1", port)
   check_largest_packets(hub)
+  check_goodbyes_while_probing(hub)
   check_long_lines(hub)
   check_many_clients(port)
   if exec.stop(server, :term, 10s) is not :exited(0) { panic("the server didn't stop cleanly") }
@@ -130,6 +131,21 @@ fn check_largest_packets(hub: net.Conn) {
 
   for id in ids {
     if packets_for(hub, "REMOVE {id}").size != 1 { panic("no goodbye") }
+  }
+}
+
+// One response sends a full table of announced devices back to probing, and each says goodbye.
+fn check_goodbyes_while_probing(hub: net.Conn) {
+  ids = List.filled_by(64, index => longest_id(index))
+  for id in ids { _ = packets_for(hub, "ADD {id} probe 10.0.0.1 65535") }
+  for _ in 0..3 { _ = packets_for(hub, "TICK 250") }
+
+  address = "000100010000007800040a0000c8"
+  claims = ids.map(id => name("{id}.local") + address)
+  _ = packets_for(hub, largest_recv("8400", :answers, claims, "c00c{address}"))
+  for id in ids {
+    check_reply(hub, "STATUS {id}", "OK {id} probing 250")
+    if counts_in(packets_for(hub, "REMOVE {id}")) != (4, 0) { panic("no goodbye while probing") }
   }
 }
 
