@@ -19,7 +19,8 @@ That prints `OK M:` with the first probe in hex, then `OK`, and then `OK a probi
 These hold for every command and packet as the server has read it. Reading them correctly is only tested, apart from the responder's own packets.
 
 - **Labels (P3).** There are never more than 64 devices, and no two share an id or a label. A renamed device takes the least number above its last whose label is free at its turn, and the search for it ends. ADD is refused exactly for a duplicate or a full table, and REMOVE for an unknown id.
-- **Probing.** A device is live only if it has sent three probes under its present label since it last restarted, and waited 250 ms after each. Only then does it answer or say goodbye, and a live device that's removed always says goodbye. ADD and TICK send exactly the probes and announcements that are due, in order of addition (R2, R3).
+- **Probing.** A device is live only if it has sent three probes under its present label since it last restarted, and waited 250 ms after each. Only then does it answer. ADD and TICK send exactly the probes and announcements that are due, in order of addition (R2, R3).
+- **Goodbyes (R15).** REMOVE sends one goodbye if the device has been announced under its present label, whether it's live or probing again. Otherwise it sends nothing, even if the device was announced before a rename (see NOTES.md). A device says goodbye only to a label for which it has, at some time, sent three probes and waited 250 ms after each.
 - **Tie-break (P1).** Two lists of records tie exactly when they're equal once sorted, and ours loses exactly when it's the earlier. When two probing devices with one label and different records read each other's probes, exactly one restarts, due in a second. With the same records, neither does.
 - **Answers (P2).** The answers to a query are exactly the records that it selects and doesn't know with half their TTL, less those that R10 holds back, each by the route that R10 gives.
 - **Negative answers (R17).** A question selects an NSEC exactly as R8 says. That NSEC denies the type that was asked for, and lists the type of each of R1's records at its name.

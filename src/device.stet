@@ -59,7 +59,15 @@ pub type Device {
   claim if @is_live() { @has_probed() }
   claim if @pending is some(pending) and not @is_live() {
     @history.probes.size == Int(pending.step)
-      and @history.has_only_probed(@identity.probe_bytes(), @history.now + pending.wait_ms)
+      and @history.round_until(@history.now + pending.wait_ms)
+        .has_only_probed(@identity.probe_bytes())
+  }
+
+  // The flag agrees with what was really sent under the present label.
+  claim if @is_announced {
+    @is_listed() and @has_ever_probed()
+  } else {
+    not @is_live() and @history.multicasts.is_empty()
   }
 
   // The ages agree with what was really multicast.
@@ -76,6 +84,10 @@ pub type Device {
       == if @label_number == old @label_number { old @history.multicasts } else { [] }
   }
   claim every method except [run_due_step] { @history.probes.is_prefix_of(old @history.probes) }
+  claim every method {
+    @history.earlier_rounds == old @history.earlier_rounds
+      or @history.earlier_rounds == (old @history).after_restart().earlier_rounds
+  }
   claim every method except [pass_time] { @history.now == old @history.now }
 
 // Tests compare everything but the history, which only proofs have. The pattern has to name each

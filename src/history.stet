@@ -4,10 +4,14 @@ import ./dns { Record }
 pub spec data Probe { at: Int, packet: List<u8> }
 pub spec data Multicast { at: Int, record: Record }
 
+// The probes that a device sent without a restart between them, up to the time `until`.
+pub spec data Round { probes: List<Probe>, until: Int }
+
 // Times are in milliseconds since the device was added.
 pub spec data History {
   now: Int = 0,
   probes: List<Probe> = [],          // since it was added or last restarted
+  earlier_rounds: List<Round> = [],  // each ended by a restart, under any label
   multicasts: List<Multicast> = [],  // in announcements and replies, under the present label
 }
 
@@ -26,16 +30,29 @@ pub spec fn History.after_multicast(self, records: [Record]) -> History {
   }
 }
 
-pub spec fn History.after_restart(self) -> History { History { ..self, probes: [] } }
+pub spec fn History.after_restart(self) -> History {
+  History { ..self, probes: [], earlier_rounds: @earlier_rounds + [@round_until(@now)] }
+}
+
 pub spec fn History.after_rename(self) -> History { History { ..self, multicasts: [] } }
 
+pub spec fn History.round_until(self, until: Int) -> Round { Round { probes: @probes, until } }
+
 // Whether each probe was this packet, and each gives a rival 250 ms to object before the next one
-// or before the time `until`.
-pub spec fn History.has_only_probed(self, packet: [u8], until: Int) -> Bool {
+// or before the round's end.
+pub spec fn Round.has_only_probed(self, packet: [u8]) -> Bool {
   every i, probe in @probes {
     probe.packet == packet
-      and probe.at + 250 <= if i + 1 < @probes.size { @probes[i + 1].at } else { until }
+      and probe.at + 250 <= if i + 1 < @probes.size { @probes[i + 1].at } else { @until }
   }
+}
+
+pub spec fn Round.is_complete(self, packet: [u8]) -> Bool {
+  @probes.size == 3 and @has_only_probed(packet)
+}
+
+pub spec fn History.has_multicast(self, record: Record) -> Bool {
+  any sent in @multicasts { sent.record == record }
 }
 
 pub spec fn History.has_multicast_within(self, record: Record, gap_ms: Int) -> Bool {

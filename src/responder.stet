@@ -70,8 +70,9 @@ pub fn Responder.remove(edit self, id: Id) -> List<Transmission> fails Refusal {
     if device.equipment.id == id {
       succeeds
         and identical(@devices, (old @devices).without(at))
-        and (result.is_empty() or device.has_probed())
-        and if device.is_live() {
+        and (result.is_empty() or device.has_ever_probed())
+        and result.is_empty() == device.history.multicasts.is_empty()
+        and if device.is_live() or device.is_listed() {
           result is [:multicast(packet)] and packet.bytes == device.identity.goodbye_bytes()
         } else {
           result.is_empty()

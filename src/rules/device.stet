@@ -4,8 +4,17 @@ part of device
 // Whether the device has sent three probes under its present label since it last restarted, and
 // waited 250 ms after each.
 pub spec fn Device.has_probed(self) -> Bool {
-  @history.probes.size == 3 and @history.has_only_probed(@identity.probe_bytes(), @history.now)
+  @history.round_until(@history.now).is_complete(@identity.probe_bytes())
 }
+
+// The same, but it may have restarted since.
+pub spec fn Device.has_ever_probed(self) -> Bool {
+  @has_probed()
+    or any round in @history.earlier_rounds { round.is_complete(@identity.probe_bytes()) }
+}
+
+// Whether apps may list the device under its present label, since it has multicast that PTR.
+pub spec fn Device.is_listed(self) -> Bool { @history.has_multicast(@identity.records[0]) }
 
 // Whether the device has all three probes ahead of it, the first in `wait_ms`.
 pub spec fn Device.is_restarted(self, wait_ms: Int) -> Bool {
