@@ -16,20 +16,22 @@ Then, from bash in another terminal:
 That prints `OK M:` with the first probe in hex, then `OK`, and then `OK a probing 150`.
 
 ## What's proved
-These hold for every command and packet as the server has read it. Reading them correctly is only tested, apart from the responder's own packets.
+These rules are proved of the code that acts on a command or a packet. It's only tested that the server reads each line and packet correctly, runs the right command exactly once, and sends back its result.
 
-- **Labels (P3).** There are never more than 64 devices, and no two share an id or a label. A renamed device takes the least number above its last whose label is free at its turn, and the search for it ends. ADD is refused exactly for a duplicate or a full table, and REMOVE for an unknown id.
+Numbers such as R10 and P3 refer to SPEC.md. A device *restarts* when it goes back to its first probe.
+
+- **Labels (P3).** There are never more than 64 devices, and no two share an id or a label. A renamed device takes the first free label `id-n` whose number is higher than any it has had. ADD is refused exactly for a duplicate or a full table, and REMOVE for an unknown id.
 - **Probing.** A device is live only if it has sent three probes under its present label since it last restarted, and waited 250 ms after each. Only then does it answer. ADD and TICK send exactly the probes and announcements that are due, in order of addition (R2, R3).
 - **Goodbyes (R15).** REMOVE sends one goodbye if the device has been announced under its present label, whether it's live or probing again. Otherwise it sends nothing, even if the device was announced before a rename (see NOTES.md). A device says goodbye only to a label for which it has, at some time, sent three probes and waited 250 ms after each.
 - **Tie-break (P1).** Two lists of records tie exactly when they're equal once sorted, and ours loses exactly when it's the earlier. When two probing devices with one label and different records read each other's probes, exactly one restarts, due in a second. With the same records, neither does.
-- **Answers (P2).** The answers to a query are exactly the records that it selects and doesn't know with half their TTL, less those that R10 holds back, each by the route that R10 gives.
+- **Answers (P2).** A query is answered with exactly the live devices' records that it asks for, apart from those that the app knows with at least half their TTL, and those that would be multicast again too soon. Each goes by unicast or multicast as R10 says.
 - **Negative answers (R17).** A question selects an NSEC exactly as R8 says. That NSEC denies the type that was asked for, and lists the type of each of R1's records at its name.
 - **Additional records (R18).** A reply has exactly those that R18 gives. The packet with a device's PTR also has its SRV, TXT and A, apart from any that the app knows or that are elsewhere in the reply. Only a multicast packet may also lack one that was just multicast.
-- **No repeats.** No reply to a query has a record twice, in any section or by either route. R10's limit is stated on what was really multicast, including additional records, so no query gets a device to multicast a record again within 250 ms. A restart keeps that history, and a rename clears it.
+- **No repeats.** No reply to a query has a record twice, in any section or by either route. No query gets a device to multicast a record again within 250 ms, even as an additional record. That wait carries over a restart, but not a rename.
 - **Conflicts.** A response restarts exactly the devices that it conflicts with (R13), and renames those that were probing, with R14's wait. A device's own records, including its NSECs, never conflict with it.
 - **Packets (P5).** Every packet sent is well formed and at most 1400 bytes, and has the bytes that R1, R4, R15 and R17 give. Records keep their order, one device's records for one route share a packet, and a response is closed only when the next device's wouldn't fit (R11).
-- **Refusals and time.** A refused command commits no change. Only a TICK moves the devices' clock, and no other command shortens a wait, except by a restart. It's only tested that a TICK's time passes exactly once, and that a line which is too long never runs.
-- **No crash (P4).** Reading any line or packet ends without a panic, and so does acting on a packet. The other commands don't panic either. The exceptions are counting a conflict and finding the next rename number. Those numbers are checked at run time, and would overflow near 2^63.
+- **Refusals and time.** A refused command commits no change. Only a TICK moves the devices' clock, and no other command shortens a wait, except by a restart. It's only tested that a line which is too long never runs.
+- **No crash (P4).** Parsing a line or a packet never panics, and neither does acting on it, unless a device's count of conflicts or its rename number overflows, near 2^63. Parsing always ends, and so does acting on a packet. The code that takes lines from a connection and writes replies to it is only tested.
 
 The claims on probes and multicasts read a history that only proofs have (src/history.stet). They speak of the packets in each reply, and can't tell whether the hub transmits them. No proof covers running out of memory.
 
