@@ -462,3 +462,27 @@ test "a device that's removed while it probes again says goodbye" with scenarios
     expect send("hub", "REMOVE b\n") == "OK\n"
   })
 }
+
+const announcement_of_pump_a = "000084000000000400000000"
+  + "055f74616e6b045f746370056c6f63616c00000c00010000119400140161055f74616e6b045f746370056c6f63616c00"
+  + "0161055f74616e6b045f746370056c6f63616c000021800100000078000f0000000000500161056c6f63616c00"
+  + "0161055f74616e6b045f746370056c6f63616c000010800100001194000a096b696e643d70756d70"
+  + "0161056c6f63616c00000180010000007800040a000005"
+
+const ptr_goodbye_of_a = "000084000000000100000000"
+  + "055f74616e6b045f746370056c6f63616c00000c00010000000000140161055f74616e6b045f746370056c6f63616c00"
+
+test "a live pump is announced again after another hub's goodbye to its PTR" with scenarios {
+  with_server(() => {
+    _ = send("hub", "ADD a pump 10.0.0.5 80\n" + "TICK 250\n".repeat(2))
+    expect send("hub", "TICK 250\n") == "OK M:{announcement_of_pump_a}\n"
+    expect send("hub", "RECV {ptr_goodbye_of_a}\n") == "OK\n"
+    expect send("hub", "TICK 250\n") == "OK M:{announcement_of_pump_a}\n"
+
+    // Step 5 has run. This goodbye is an additional record, with capitals and a pointer.
+    goodbye = "000084000000000000000001"
+      + "055f54414e4b045f746370056c6f63616c00000c00010000000000040141c00c"
+    expect send("hub", "RECV {goodbye}\n") == "OK\n"
+    expect send("hub", "STATUS a\n") == "OK a live 250\n"
+  })
+}
