@@ -17,6 +17,7 @@
 11. No reply to a query has a record twice, and no flood of queries gets any record multicast again within 250 ms.
 12. A device that's removed while it checks its announced name again leaves apps' lists, just as a live one does.
 13. A device that has never been announced leaves without a packet.
+14. A goodbye to a live device's PTR gets it announced again, but no flood of goodbyes does so more often than every 250 ms.
 
 ## Other rules
 - REMOVE or STATUS with an id of the wrong form gets `ERR bad-argument`, not `ERR not-found`.

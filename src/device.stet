@@ -70,6 +70,17 @@ pub type Device {
     not @is_live() and @history.multicasts.is_empty()
   }
 
+  // Whatever it hears, a device is never announced twice within 250 ms.
+  claim every i in 1..@history.announced_at.size {
+    @history.announced_at[i - 1] + 250 <= @history.announced_at[i]
+  }
+  claim every at in @history.announced_at {
+    at <= @history.now
+      and if @pending is some(pending) and pending.step is not :first_probe {
+        at + 250 <= @history.now + pending.wait_ms
+      }
+  }
+
   // The ages agree with what was really multicast.
   claim every age in @multicast_ages_ms { 0 <= age <= 1000 }
   claim every sent in @history.multicasts { sent.at <= @history.now }
@@ -83,7 +94,10 @@ pub type Device {
     @history.multicasts
       == if @label_number == old @label_number { old @history.multicasts } else { [] }
   }
-  claim every method except [run_due_step] { @history.probes.is_prefix_of(old @history.probes) }
+  claim every method except [run_due_step] {
+    @history.probes.is_prefix_of(old @history.probes)
+      and @history.announced_at == old @history.announced_at
+  }
   claim every method {
     @history.earlier_rounds == old @history.earlier_rounds
       or @history.earlier_rounds == (old @history).after_restart().earlier_rounds
@@ -165,7 +179,7 @@ pub fn Device.run_due_step(edit self) -> Datagram? {
     :first_announcement | :second_announcement => {
       @is_announced = true
       for at in 0..@identity.announced_records().size { @multicast_ages_ms[at] = 0 }
-      @history = proof_only(@history.after_multicast(@identity.announced_records()))
+      @history = proof_only(@history.after_announcement(@identity.announced_records()))
       @identity.announcement()
     }
   }

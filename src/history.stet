@@ -13,6 +13,7 @@ pub spec data History {
   probes: List<Probe> = [],          // since it was added or last restarted
   earlier_rounds: List<Round> = [],  // each ended by a restart, under any label
   multicasts: List<Multicast> = [],  // in announcements and replies, under the present label
+  announced_at: List<Int> = [],      // under any label
 }
 
 pub spec fn History.after_time(self, elapsed: Int) -> History {
@@ -28,6 +29,10 @@ pub spec fn History.after_multicast(self, records: [Record]) -> History {
     ..self,
     multicasts: @multicasts + records.map(record => Multicast { at: @now, record }),
   }
+}
+
+pub spec fn History.after_announcement(self, records: [Record]) -> History {
+  History { ..@after_multicast(records), announced_at: @announced_at + [@now] }
 }
 
 pub spec fn History.after_restart(self) -> History {

@@ -1,4 +1,4 @@
-// A slow, plain model of R1 to R18. It's written from the spec, and shares nothing with the
+// A slow, plain model of R1 to R19. It's written from the spec, and shares nothing with the
 // program.
 import codec
 import ./model_lines
@@ -141,7 +141,11 @@ pub fn Model.receive(edit self, packet: [u8]) -> Text {
   message = read_message(packet) else return "ERR bad-packet"
   var reply = "OK"
   if (message.flags & 0xf80f) == 0x8000 {
-    @conflicts(of_class(message.answers + message.authority + message.additional, [1]))
+    records = of_class(message.answers + message.authority + message.additional, [1])
+    @conflicts(records)
+    for edit device in @devices {
+      if device.is_live() { device.hear_goodbyes(records, @clock) }
+    }
   } else if (message.flags & 0xf80f) == 0 {
     authority = of_class(message.authority, [1])
     gap = if authority.is_empty() { 1000 } else { 250 }
@@ -273,6 +277,12 @@ fn Device.conflicts_with(self, record: Entry) -> Bool {
   if record.ttl == 0 or @records_and_nsecs().any(own => same_record(own, record)) { return false }
   not @is_live()
     or @records().any(own => own.kind == record.kind and same_name(own.name, record.name))
+}
+
+fn Device.hear_goodbyes(edit self, records: [Entry], clock: Int) {
+  if not records.any(record => record.ttl == 0 and same_record(record, @records()[0])) { return }
+  if @step == 6 or @due > clock + 250 { @due = clock + 250 }
+  @step = 5
 }
 
 fn Model.conflicts(edit self, records: [Entry]) {

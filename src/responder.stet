@@ -9,6 +9,7 @@ import ./incoming { Packet, Query }
 import ./outgoing { Bundle, Transmission }
 import ./refusal { Refusal }
 import ./rename
+import ./wire
 
 const max_devices = 64
 
@@ -120,6 +121,13 @@ fn Responder.hear_query(edit self, query: Query) -> List<Transmission> {
 
 fn Responder.hear_response(edit self, records: [Record]) -> List<Transmission> {
   claim @is_after_response(old self, records, result)
+
+  // No response leaves a working device off apps' lists for more than 250 ms.
+  claim every device in @devices {
+    if device.is_withdrawn_by(records) {
+      device.packets_due(250) == [wire.response(device.identity.records[..4], [])]
+    }
+  }
 
   resolve_conflicts(edit @devices, records)
   spec resolved = @devices

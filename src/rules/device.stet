@@ -46,7 +46,7 @@ pub spec fn Device.is_after_step(self, was: Device, elapsed: Int) -> Bool {
         and @pending?.wait_ms == 250
     } else {
       @is_live()
-        and @history == so_far.after_multicast(was.identity.records[..4])
+        and @history == so_far.after_announcement(was.identity.records[..4])
         and @pending?.wait_ms == if was.is_live() { none } else { 1000 }
     }
 }
@@ -167,6 +167,22 @@ pub spec fn Device.is_after_rival(self, was: Device, authority: [Record]) -> Boo
 
 pub spec fn Device.is_after_query(self, was: Device, query: Query) -> Bool {
   if was.is_live() { @is_after_answers(was, query) } else { @is_after_rival(was, query.authority) }
+}
+
+// Whether these records of a response take the device off apps' lists while it's live.
+pub spec fn Device.is_withdrawn_by(self, records: [Record]) -> Bool {
+  @is_live() and any record in records {
+    record.ttl == 0 and dns.is_same_record(@identity.records[0], record)
+  }
+}
+
+// A device that's withdrawn has step 5 due in 250 ms, or sooner if it already was. Nothing else
+// changes (R19).
+pub spec fn Device.is_after_goodbyes(self, was: Device, records: [Record]) -> Bool {
+  if not was.is_withdrawn_by(records) { return identical(self, was) }
+  identical(self, Device { ..was, pending: @pending })
+    and @is_live()
+    and @pending?.wait_ms == if was.is_due(250) { was.pending?.wait_ms } else { 250 }
 }
 
 pub spec fn Device.is_in_conflict(self, records: [Record]) -> Bool {

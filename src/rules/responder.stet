@@ -22,7 +22,7 @@ spec fn Responder.is_after_response(
         device.is_after_conflict(was.devices[i], labels_at_turn(was.devices, @devices, i))
           and device.is_probing_again()
       } else {
-        identical(device, was.devices[i])
+        device.is_after_goodbyes(was.devices[i], records)
       }
     }
 }
