@@ -29,8 +29,9 @@ Numbers such as R10 and P3 refer to SPEC.md. A device *restarts* when it goes ba
 - **Additional records (R18).** A reply has exactly those that R18 gives. The packet with a device's PTR also has its SRV, TXT and A, apart from any that the app knows or that are elsewhere in the reply. Only a multicast packet may also lack one that was just multicast.
 - **No repeats.** No reply to a query has a record twice, in any section or by either route. No query gets a device to multicast a record again within 250 ms, even as an additional record. That wait carries over a restart, but not a rename.
 - **Conflicts.** A response restarts exactly the devices that it conflicts with (R13), and renames those that were probing, with R14's wait. A device's own records, including its NSECs, never conflict with it.
+- **Other hosts' goodbyes (R19).** When a response withdraws a live device's PTR and doesn't conflict with it, the device's announcement is due in 250 ms, or sooner if it already was. Nothing gets a device announced twice within 250 ms.
 - **Packets (P5).** Every packet sent is well formed and at most 1400 bytes, and has the bytes that R1, R4, R15 and R17 give. Records keep their order, one device's records for one route share a packet, and a response is closed only when the next device's wouldn't fit (R11).
-- **Refusals and time.** A refused command commits no change. Only a TICK moves the devices' clock, and no other command shortens a wait, except by a restart. It's only tested that a line which is too long never runs.
+- **Refusals and time.** A refused command commits no change. Only a TICK moves the devices' clock, and no other command shortens a wait, except by a restart or under R19. It's only tested that a line which is too long never runs.
 - **No crash (P4).** Parsing a line or a packet never panics, and neither does acting on it, unless a device's count of conflicts or its rename number overflows, near 2^63. Parsing always ends, and so does acting on a packet. The code that takes lines from a connection and writes replies to it is only tested.
 
 The claims on probes and multicasts read a history that only proofs have (src/history.stet). They speak of the packets in each reply, and can't tell whether the hub transmits them. No proof covers running out of memory.

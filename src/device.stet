@@ -16,6 +16,7 @@ import ./wire
 const probe_gap_ms = 250
 const announcement_gap_ms = 1000
 const lost_tie_break_wait_ms = 1000
+const goodbye_wait_ms = 250
 
 // From this many conflicts on, a device waits before it probes again (R14).
 const many_conflicts = 15
@@ -323,6 +324,15 @@ pub fn Device.hear_rival(edit self, authority: [Record]) {
   claim @is_after_rival(old self, authority)
 
   if not @is_live() and @identity.contest(authority) is :lose { @restart(lost_tie_break_wait_ms) }
+}
+
+// Makes an announcement due if another host has said goodbye to this live device's PTR (R19).
+pub fn Device.hear_goodbyes(edit self, records: [Record]) {
+  claim @is_after_goodbyes(old self, records)
+
+  if not @is_live() or not records.any(record => @identity.is_goodbye(record)) { return }
+  wait_ms = min(@pending?.wait_ms else goodbye_wait_ms, goodbye_wait_ms)
+  @pending = Pending { step: :second_announcement, wait_ms }
 }
 
 pub fn Device.has_conflict(self, records: [Record]) -> Bool {

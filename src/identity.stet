@@ -187,3 +187,8 @@ pub fn Identity.conflicts_with(self, record: Record, is_live: Bool) -> Bool {
     )
     and not @records.any(own => own.matches(record))
 }
+
+// Whether a record in a response withdraws this PTR, which any host with the same label shares.
+pub fn Identity.is_goodbye(self, record: Record) -> Bool {
+  record.ttl == 0 and @records[0].matches(record)
+}

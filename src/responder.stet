@@ -130,6 +130,7 @@ fn Responder.hear_response(edit self, records: [Record]) -> List<Transmission> {
   }
 
   resolve_conflicts(edit @devices, records)
+  for edit device in @devices { device.hear_goodbyes(records) }  // None with a conflict is live.
   spec resolved = @devices
   sent = run_due_steps(edit @devices)
   prove every i in 0..resolved.size {

@@ -215,6 +215,46 @@ test "goodbyes, our own records and other devices' PTRs don't conflict" {
   expect responder.status("a") == before
 }
 
+fn withdrawn(record: Record) -> Record { Record { ..record, ttl: 0 } }
+
+test "a goodbye to a live device's PTR makes step 5 due in 250 ms, unless it's due sooner" {
+  (elapsed, wait_ms) = each((0, 250), (749, 250), (750, 250), (751, 249), (999, 1), (1000, 250))
+  var responder = with_live(["a"])
+  _ = responder.tick(Elapsed(elapsed))
+  expect responder.hear([withdrawn(ptr_of("a"))]).is_empty()
+  expect responder.status("a") == live("a", wait_ms)
+  expect responder.ask([question("a.local", wants_unicast: true)]).size == 1
+  expect responder.tick(Elapsed(wait_ms)) == [announcement_of("a")]
+  expect responder.status("a") == live("a", none)
+}
+
+test "a flood of goodbyes gets a device announced every 250 ms, no sooner and no later" {
+  var responder = with_settled(["a", "b"])
+  for ms in 1..=1000 {
+    expect responder.hear([withdrawn(ptr_of("b"))]).is_empty()
+    expect responder.tick(1) == if ms % 250 == 0 { [announcement_of("b")] } else { [] }
+  }
+}
+
+test "a goodbye does nothing in a query, to another record or to a probing device" {
+  var responder = with_settled(["a"])
+  _ = responder.add(pump("probing"))
+  before = copy responder
+  others = identity_of("a").records[1..] + [ptr_of("probing"), ptr_of("b")]
+  expect responder.hear(others.map(record => withdrawn(record))).is_empty()
+  expect responder.hear([Record { ..ptr_of("a"), ttl: 1 }]).is_empty()
+  expect responder.ask([], [withdrawn(ptr_of("a"))], [withdrawn(ptr_of("a"))]).is_empty()
+  expect responder == before
+}
+
+test "a packet with a goodbye and a conflict only restarts the device" {
+  var responder = with_settled(["a"])
+  records = [withdrawn(ptr_of("a")), rival_address("a")]
+  expect responder.hear(if each(false, true) { records.reversed() } else { records })
+    == [probe_of("a")]
+  expect responder.status("a") == probing("a", 250)
+}
+
 test "a record of another type conflicts only while the device is probing" {
   text_at_host = Record { ..address_of("a"), record_type: 16 }
   var responder = with_settled(["a"])
