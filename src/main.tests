@@ -387,6 +387,10 @@ const instance_nsec_of_b_2 = "03622d32055f74616e6b045f746370056c6f63616c00002f80
 
 const host_nsec_of_b_2 = "03622d32056c6f63616c00002f800100000078000e03622d32056c6f63616c00000140"
 
+const ptr_goodbye_of_b_2 = "000084000000000100000000"
+  + "055f74616e6b045f746370056c6f63616c00000c0001000000000016"
+  + "03622d32055f74616e6b045f746370056c6f63616c00"
+
 test "an app gets everything in one reply, including what a device lacks" with scenarios {
   with_server(() => {
     rival_address = "03622d32056c6f63616c00000180010000007800040a0000c8"
@@ -427,7 +431,8 @@ test "an app gets everything in one reply, including what a device lacks" with s
     rival_nsec = "03622d32056c6f63616c00002f800100000078001103622d32056c6f63616c00000440000008"
     expect send("hub", "{response}{rival_address}\n") == "OK M:{probe_of_b_2}\n"
     expect send("hub", "{response}{host_nsec_of_b_2}\n") == "OK\n"
-    expect send("hub", "{response}{rival_nsec}\n") == "OK M:{for_b_3(probe_of_b_2)}\n"
+    expect send("hub", "{response}{rival_nsec}\n")
+      == "OK M:{ptr_goodbye_of_b_2} M:{for_b_3(probe_of_b_2)}\n"
   })
 }
 
@@ -484,5 +489,14 @@ test "a live pump is announced again after another hub's goodbye to its PTR" wit
       + "055f54414e4b045f746370056c6f63616c00000c00010000000000040141c00c"
     expect send("hub", "RECV {goodbye}\n") == "OK\n"
     expect send("hub", "STATUS a\n") == "OK a live 250\n"
+  })
+}
+
+test "a pump that's renamed says goodbye to the PTR of its announced label" with scenarios {
+  with_server(() => {
+    conflict = "RECV 0000840000000001000000000161056c6f63616c00000180010000007800040a0000c8\n"
+    _ = send("hub", "ADD a pump 10.0.0.5 80\n" + "TICK 250\n".repeat(3) + conflict)
+    expect send("hub", conflict).starts_with("OK M:{ptr_goodbye_of_a} M:")
+    expect send("hub", "STATUS a\nREMOVE a\n") == "OK a-2 probing 250\nOK\n"
   })
 }
