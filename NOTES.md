@@ -1,7 +1,7 @@
 # Notes
 
 ## Open questions
-- **Should REMOVE say goodbye for a device that was announced, then renamed, and hasn't been announced under its new label?** Here it leaves with a plain `OK`. No app has heard of the new label, and a goodbye to it before its third probe would break rule 2. The old label now belongs to a rival, or even to another of this hub's devices, whose PTR is the same record, so a goodbye to it would take that device off apps' lists. So the old label's records are left to expire or be replaced, as after any rename.
+None.
 
 ## Rules that must always hold
 1. No two of my devices ever go by the same label, and a renamed one takes the first free number.
@@ -18,6 +18,7 @@
 12. A device that's removed while it checks its announced name again leaves apps' lists, just as a live one does.
 13. A device that has never been announced leaves without a packet.
 14. A goodbye to a live device's PTR gets it announced again, but no flood of goodbyes does so more often than every 250 ms.
+15. Each announced label gets exactly one goodbye, when its device loses it or is removed.
 
 ## Other rules
 - REMOVE or STATUS with an id of the wrong form gets `ERR bad-argument`, not `ERR not-found`.

@@ -1,4 +1,4 @@
-// A slow, plain model of R1 to R19. It's written from the spec, and shares nothing with the
+// A slow, plain model of R1 to R20. It's written from the spec, and shares nothing with the
 // program.
 import codec
 import ./model_lines
@@ -142,7 +142,7 @@ pub fn Model.receive(edit self, packet: [u8]) -> Text {
   var reply = "OK"
   if (message.flags & 0xf80f) == 0x8000 {
     records = of_class(message.answers + message.authority + message.additional, [1])
-    @conflicts(records)
+    reply += @conflicts(records)
     for edit device in @devices {
       if device.is_live() { device.hear_goodbyes(records, @clock) }
     }
@@ -285,11 +285,16 @@ fn Device.hear_goodbyes(edit self, records: [Entry], clock: Int) {
   @step = 5
 }
 
-fn Model.conflicts(edit self, records: [Entry]) {
+fn Model.conflicts(edit self, records: [Entry]) -> Text {
+  var goodbyes = ""
   for at in 0..@devices.size {
     var device = @devices[at]
     if not records.any(record => device.conflicts_with(record)) { continue }
     if not device.is_live() {
+      if device.announced_labels.has(device.label) {
+        goodbyes += field("M", response([Entry { ..device.records()[0], ttl: 0 }]))
+      }
+
       loop {
         device.number += 1
         device.label = "{device.id}-{device.number}"
@@ -303,4 +308,6 @@ fn Model.conflicts(edit self, records: [Entry]) {
     device.restart(@clock + if device.conflicts >= 15 { 5000 } else { 0 })
     @devices[at] = device
   }
+
+  goodbyes
 }

@@ -129,6 +129,13 @@ fn Responder.hear_response(edit self, records: [Record]) -> List<Transmission> {
     }
   }
 
+  // Nor does one leave them listing a label that its device has lost.
+  claim every i, was in old @devices {
+    if was.is_listed() and @devices[i].identity.label != was.identity.label {
+      any packet in result { packet.bytes() == was.identity.ptr_goodbye_bytes() }
+    }
+  }
+
   resolve_conflicts(edit @devices, records)
   for edit device in @devices { device.hear_goodbyes(records) }  // None with a conflict is live.
   spec resolved = @devices

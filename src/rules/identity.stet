@@ -45,6 +45,11 @@ pub spec fn Identity.goodbye_bytes(self) -> [u8] {
   wire.response(@records[..4].map(record => Record { ..record, ttl: 0 }), [])
 }
 
+pub spec fn Identity.ptr_goodbye_bytes(self) -> [u8] {
+  opaque
+  wire.response([Record { ..@records[0], ttl: 0 }], [])
+}
+
 // A question at an NSEC's name selects it, unless its type is 255 or an R1 record's there (R8).
 pub spec fn Identity.is_selected(self, record: Record, asked: Question) -> Bool {
   opaque

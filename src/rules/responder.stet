@@ -15,7 +15,10 @@ spec fn Responder.is_after_response(
   sent: [Transmission],
 ) -> Bool {
   opaque
-  outgoing.are_multicasts(sent, new_probes(was.devices, @devices, records))
+  outgoing.are_multicasts(
+    sent,
+    goodbyes(was.devices, records) + new_probes(was.devices, @devices, records),
+  )
     and @devices.size == was.devices.size
     and every i, device in @devices {
       if was.devices[i].is_in_conflict(records) {
@@ -47,6 +50,19 @@ spec fn unless_empty(bundle: Bundle) -> [Bundle] {
 spec fn copies_sent(record: Record, devices: [Device], query: Query) -> Int {
   bundles = multicast_bundles(devices, query) + unicast_bundles(devices, query)
   bundles.sum(bundle => dns.copies_of(record, bundle.records()))
+}
+
+// The goodbyes to the announced labels that these records cost the devices (R20).
+spec fn goodbyes(devices: [Device], records: [Record]) -> [List<u8>] {
+  devices.flat_map(device => goodbye(device, records))
+}
+
+spec fn goodbye(device: Device, records: [Record]) -> [List<u8>] {
+  if device.is_listed() and not device.is_live() and device.is_in_conflict(records) {
+    [device.identity.ptr_goodbye_bytes()]
+  } else {
+    []
+  }
 }
 
 // The first probes of the devices that these records restart, if they don't have to wait.
