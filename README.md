@@ -22,7 +22,7 @@ Numbers such as R10 and P3 refer to SPEC.md. A device *restarts* when it goes ba
 
 - **Labels (P3).** There are never more than 64 devices, and no two share an id or a label. A renamed device takes the first free label `id-n` whose number is higher than any it has had. ADD is refused exactly for a duplicate or a full table, and REMOVE for an unknown id.
 - **Probing.** A device is live only if it has sent three probes under its present label since it last restarted, and waited 250 ms after each. Only then does it answer. ADD and TICK send exactly the probes and announcements that are due, in order of addition (R2, R3).
-- **Goodbyes (R15).** REMOVE sends one goodbye if the device has been announced under its present label, whether it's live or probing again. Otherwise it sends nothing, even if the device was announced before a rename (see NOTES.md). A device says goodbye only to a label for which it has, at some time, sent three probes and waited 250 ms after each.
+- **Goodbyes (R15, R20).** REMOVE sends one goodbye if the device has been announced under its present label, whether it's live or probing again, and otherwise sends nothing. A rename sends one goodbye, with just the PTR, exactly if the old label was announced. No other reply has one. A device says goodbye only to a label for which it has, at some time, sent three probes and waited 250 ms after each.
 - **Tie-break (P1).** Two lists of records tie exactly when they're equal once sorted, and ours loses exactly when it's the earlier. When two probing devices with one label and different records read each other's probes, exactly one restarts, due in a second. With the same records, neither does.
 - **Answers (P2).** A query is answered with exactly the live devices' records that it asks for, apart from those that the app knows with at least half their TTL, and those that would be multicast again too soon. Each goes by unicast or multicast as R10 says.
 - **Negative answers (R17).** A question selects an NSEC exactly as R8 says. That NSEC denies the type that was asked for, and lists the type of each of R1's records at its name.
@@ -40,7 +40,7 @@ The claims on probes and multicasts read a history that only proofs have (src/hi
 - **Reading commands.** A plain reader in src/model_lines.tests agrees on every one-byte edit of some valid lines, on up to five good, bad or empty fields, and on arbitrary bytes.
 - **Reading other hosts' packets,** with their pointers, classes and flags, and refusing malformed ones (R5, R6). There are examples, and a plain reader refuses the same damaged and arbitrary bytes.
 - **Joining the parts.** That each line runs once, calls its own rule and replies with what that returns, and all that STATUS says. Generated sessions, with damaged packets and damaged lines among them, get the same replies as a plain model in src/model.tests (P6). They check P4 and P5 again too.
-- Two hubs that add one id both end up live, under different labels (src/talk.tests).
+- Two hubs that add one id both end up live, under different labels. When two hubs with one live label meet, an app ends up listing just their live devices (src/talk.tests).
 - test/startup.sh checks the server's first line, its exit codes and both signals.
 - src/main.tests covers the spec's examples, line endings, lines that are too long and clients that act at once. test/run.stet runs the built server with 64 devices, 9000-byte packets and 500 clients.
 - Real time closes no connection and moves no device. In src/main.tests, hubs pause for up to a simulated decade before a line, within one or without reading. They still get every reply, other clients are served, and SIGTERM stops the server.

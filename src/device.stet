@@ -341,12 +341,19 @@ pub fn Device.has_conflict(self, records: [Record]) -> Bool {
   records.any(record => @identity.conflicts_with(record, @is_live()))
 }
 
-// Starts probing again, under a new label unless the device was live (R14).
-pub fn Device.resolve_conflict(edit self, labels_in_use: [Text]) {
+// Starts probing again, under a new label unless the device was live (R14). Returns the goodbye
+// to the old label, if apps have been told of it (R20).
+pub fn Device.resolve_conflict(edit self, labels_in_use: [Text]) -> Datagram? {
   claim @is_after_conflict(old self, labels_in_use) and @is_restarted(@conflict_wait_ms())
   claim (old self).is_live() or not labels_in_use.has(@identity.label)
+  claim (old self).goodbyes_on_conflict()
+    == if result is some(packet) { [packet.bytes] } else { [] }
+
+  // It says goodbye only to a label that it has probed for three times.
+  claim result is none or (old self).has_ever_probed()
 
   is_renamed = not @is_live()
+  goodbye = if is_renamed and @is_announced { @identity.ptr_goodbye() } else { none }
   @conflict_count = one_more_conflict(@conflict_count)
   @restart(if @conflict_count >= many_conflicts { many_conflicts_wait_ms } else { 0 })
   if is_renamed {
@@ -356,6 +363,8 @@ pub fn Device.resolve_conflict(edit self, labels_in_use: [Text]) {
     @multicast_ages_ms = never_multicast
     @history = proof_only(@history.after_rename())
   }
+
+  goodbye
 }
 
 // This stands alone so that the claim against panics can leave out just its overflow.

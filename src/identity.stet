@@ -102,6 +102,13 @@ pub fn Identity.goodbye(self) -> Datagram {
   outgoing.response(@announced_records().map(record => Record { ..record, ttl: 0 }))
 }
 
+// The goodbye to a label that's lost. The other records' names are now the rival's (R20).
+pub fn Identity.ptr_goodbye(self) -> Datagram {
+  claim result.bytes == @ptr_goodbye_bytes()
+
+  outgoing.response([Record { ..@records[0], ttl: 0 }])
+}
+
 // Whether a question selects this record of the device's (R8). An NSEC answers the questions at its
 // name that no other record does.
 pub fn Identity.selects(self, asked: Question, record: Record) -> Bool {

@@ -136,10 +136,10 @@ fn Responder.hear_response(edit self, records: [Record]) -> List<Transmission> {
     }
   }
 
-  resolve_conflicts(edit @devices, records)
+  lost_labels = resolve_conflicts(edit @devices, records)
   for edit device in @devices { device.hear_goodbyes(records) }  // None with a conflict is live.
   spec resolved = @devices
-  sent = run_due_steps(edit @devices)
+  probes = run_due_steps(edit @devices)
   prove every i in 0..resolved.size {
     labels_at_turn(old @devices, @devices, i) == labels_at_turn(old @devices, resolved, i)
   }
@@ -150,7 +150,15 @@ fn Responder.hear_response(edit self, records: [Record]) -> List<Transmission> {
     range_list(0, resolved.size),
     i => new_probe(old @devices, @devices, records, i),
   )
-  sent
+  prove every i, was in old @devices {
+    if was.is_listed() and @devices[i].identity.label != was.identity.label {
+      any packet in lost_labels { packet.bytes() == was.identity.ptr_goodbye_bytes() }
+    }
+  } by {
+    goodbye_is_sent(old @devices, records, lost_labels, i)
+  }
+
+  lost_labels + probes
 }
 
 pub fn Responder.tick(edit self, elapsed: Elapsed) -> List<Transmission> {
@@ -212,27 +220,35 @@ fn answer(edit devices: List<Device>, query: Query) -> List<Transmission> {
   outgoing.answers_to_send(multicast, unicast)
 }
 
-// A label that one device gives up here is free for the devices after it.
-fn resolve_conflicts(edit devices: List<Device>, records: [Record]) {
+// Returns the goodbyes. A label that one device gives up here is free for the devices after it.
+fn resolve_conflicts(edit devices: List<Device>, records: [Record]) -> List<Transmission> {
   proved require devices.all_distinct(device => device.identity.label)
   claim devices.all_distinct(device => device.identity.label)
   claim devices.size == old devices.size
   claim are_resolved(old devices, devices, records, devices.size)
+  claim outgoing.are_multicasts(result, goodbyes(old devices, records))
 
+  var sent = List<Transmission>()
   for at in 0..devices.size {
     invariant devices.all_distinct(device => device.identity.label)
     invariant are_resolved(old devices, devices, records, at)
+    invariant outgoing.are_multicasts(sent, goodbyes((old devices)[..at], records))
 
     if devices[at].has_conflict(records) {
       labels_in_use = labels_of(devices)
       spec earlier = devices
-      devices[at].resolve_conflict(labels_in_use)
+      if devices[at].resolve_conflict(labels_in_use) is some(packet) {
+        sent.push(:multicast(packet))
+      }
+
       prove labels_in_use == labels_at_turn(old devices, devices, at)
       prove every i in 0..at {
         labels_at_turn(old devices, devices, i) == labels_at_turn(old devices, earlier, i)
       }
     }
   }
+
+  sent
 }
 
 fn labels_of(devices: [Device]) -> List<Text> { devices.map(device => device.identity.label) }

@@ -9,6 +9,7 @@ fn identity_of(id: Id) -> Identity { Identity.new(pump(id), id) }
 fn probe_of(id: Id) -> Transmission { :multicast(identity_of(id).probe()) }
 fn announcement_of(id: Id) -> Transmission { :multicast(identity_of(id).announcement()) }
 fn goodbye_of(id: Id) -> Transmission { :multicast(identity_of(id).goodbye()) }
+fn ptr_goodbye_of(id: Id) -> Transmission { multicast([withdrawn(ptr_of(id))]) }
 
 fn probing(label: Str, wait_ms: Int) -> Status { Status { label, is_live: false, wait_ms } }
 fn live(label: Str, wait_ms: Int?) -> Status { Status { label, is_live: true, wait_ms } }
@@ -199,7 +200,8 @@ test "a conflict restarts a live device, and renames a probing one" {
   two_conflicts = [rival_address("a"), with_data(txt_of("a"), "")]
   expect responder.hear(two_conflicts) == [probe_of("a")]
   expect responder.ask([question("a.local", wants_unicast: true)]).is_empty()
-  expect responder.hear(two_conflicts + [rival_address("a-2")]) == [probe_of("a-2")]
+  expect responder.hear(two_conflicts + [rival_address("a-2")])
+    == [ptr_goodbye_of("a"), probe_of("a-2")]
   expect responder.status("a") == probing("a-2", 250)
   expect responder.status("a-2") fails :not_found
   expect responder.remove("a").is_empty()
@@ -260,7 +262,7 @@ test "a record of another type conflicts only while the device is probing" {
   var responder = with_settled(["a"])
   expect responder.hear([text_at_host]).is_empty()
   _ = responder.hear([rival_address("a")])
-  expect responder.hear([text_at_host]) == [probe_of("a-2")]
+  expect responder.hear([text_at_host]) == [ptr_goodbye_of("a"), probe_of("a-2")]
 }
 
 test "a rename skips labels in use, and takes one that an earlier device just gave up" {
@@ -326,13 +328,25 @@ test "a device that was never announced leaves without a packet, however far it 
   expect responder.remove("a").is_empty()
 }
 
-test "a renamed device says goodbye only to its new label, once that has been announced" {
+test "REMOVE of a renamed device says goodbye only to its new label, once that has been announced" {
   var responder = with_settled(["a"])
   expect responder.hear([rival_address("a")]) == [probe_of("a")]
-  expect responder.hear([rival_address("a")]) == [probe_of("a-2")]
+  expect responder.hear([rival_address("a")]) == [ptr_goodbye_of("a"), probe_of("a-2")]
   ticks = each(0..=3)
   for _ in 0..ticks { _ = responder.tick(250) }
   expect responder.remove("a") == if ticks == 3 { [goodbye_of("a-2")] } else { [] }
+}
+
+test "the goodbyes to lost labels come in order of addition, before any probe" {
+  var responder = with_live(["z", "a", "live"])
+  _ = responder.add(pump("new"))
+  _ = responder.hear([rival_address("a"), rival_address("z")])
+  expect responder.hear(["new", "live", "a", "z"].map(label => rival_address(Id(label))))
+    == [ptr_goodbye_of("z"), ptr_goodbye_of("a")]
+      + ["z-2", "a-2", "live", "new-2"].map(label => probe_of(Id(label)))
+
+  // Its next label hasn't been announced.
+  expect responder.hear([rival_address("a-2")]) == [probe_of("a-3")]
 }
 
 test "a question for a type that a live device's name lacks gets that name's NSEC" {
@@ -402,7 +416,7 @@ test "an NSEC conflicts only with a probing device, and only if it isn't that de
   expect responder.hear([nsec, in_capitals(nsec)]).is_empty()
   expect responder.hear([rival_address("a")]) == [probe_of("a")]
   expect responder.hear([nsec, Record { ..nsec, name: nsec.name.upper_ascii() }]).is_empty()
-  expect responder.hear([in_capitals(nsec)]) == [probe_of("a-2")]
+  expect responder.hear([in_capitals(nsec)]) == [ptr_goodbye_of("a"), probe_of("a-2")]
 }
 
 test "a tie-break counts the rival's NSECs, and not ours" {

@@ -16,6 +16,7 @@ fn main() {
   hub = net.connect("127.0.0.1", port)
   check_largest_packets(hub)
   check_goodbyes_while_probing(hub)
+  check_goodbyes_to_labels(hub)
   check_long_lines(hub)
   check_many_clients(port)
   if exec.stop(server, :term, 10s) is not :exited(0) { panic("the server didn't stop cleanly") }
@@ -147,6 +148,27 @@ fn check_goodbyes_while_probing(hub: net.Conn) {
     check_reply(hub, "STATUS {id}", "OK {id} probing 250")
     if counts_in(packets_for(hub, "REMOVE {id}")) != (4, 0) { panic("no goodbye while probing") }
   }
+}
+
+// One response withdraws a full table of devices, and later one costs each its announced label.
+fn check_goodbyes_to_labels(hub: net.Conn) {
+  ids = List.filled_by(64, index => longest_id(index))
+  for id in ids { _ = packets_for(hub, "ADD {id} probe 10.0.0.1 65535") }
+  for _ in 0..4 { _ = packets_for(hub, "TICK 1000") }
+
+  // The first record has the service's name at offset 12, where the others point.
+  goodbyes = ids.map(id => "c00c000c000100000000002b28{codec.hex(id)}c00c")
+  first = name("_tank._tcp.local") + "000c0001000000000002c00c"
+  check_reply(hub, largest_recv("8400", :answers, [first] + goodbyes, goodbyes[0]), "OK")
+  if counts_in(packets_for(hub, "TICK 250")) != (256, 0) { panic("all should be announced again") }
+
+  address = "000100010000007800040a0000c8"
+  claims = ids.map(id => name("{id}.local") + address)
+  conflict = largest_recv("8400", :answers, claims, "c00c{address}")
+  _ = packets_for(hub, conflict)
+  packets = packets_for(hub, conflict)
+  if packets.size != 128 or counts_in(packets[..64]) != (64, 0) { panic("no goodbye to a label") }
+  for id in ids { check_reply(hub, "REMOVE {id}", "OK") }
 }
 
 fn check_long_lines(hub: net.Conn) {

@@ -1,4 +1,4 @@
-// The lemmas that no reply to a query has a record twice.
+// The lemmas that no reply to a query has a record twice, and that no goodbye is left out.
 part of responder
 
 proof fn no_record_twice(devices: [Device], query: Query, record: Record) {
@@ -34,4 +34,18 @@ proof fn copies_add_up(earlier: [Device], last: Device, query: Query, record: Re
     == multicast_bundles(earlier, query) + unless_empty(reply.multicast)
   prove unicast_bundles(earlier + [last], query)
     == unicast_bundles(earlier, query) + unless_empty(reply.unicast)
+}
+
+proof fn goodbye_is_sent(devices: [Device], records: [Record], sent: [Transmission], at: Int) {
+  require 0 <= at < devices.size, outgoing.are_multicasts(sent, goodbyes(devices, records))
+  claim if goodbye(devices[at], records) is [bytes] {
+    any packet in sent { packet.bytes() == bytes }
+  }
+
+  if goodbye(devices[at], records) is [bytes] {
+    earlier = goodbyes(devices[..at], records)
+    prove devices == devices[..at] + [devices[at]] + devices[at + 1..]
+    prove goodbyes(devices, records) == earlier + [bytes] + goodbyes(devices[at + 1..], records)
+    prove sent[earlier.size].bytes() == bytes
+  }
 }

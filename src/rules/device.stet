@@ -202,6 +202,11 @@ pub spec fn Device.is_after_conflict(self, was: Device, labels_in_use: [Text]) -
     }
 }
 
+// A conflict renames a probing device, which says goodbye to its label if apps may list it (R20).
+pub spec fn Device.goodbyes_on_conflict(self) -> [List<u8>] {
+  if @is_listed() and not @is_live() { [@identity.ptr_goodbye_bytes()] } else { [] }
+}
+
 pub spec fn Device.has_counted_no_conflict(self) -> Bool { @conflict_count == 0 }
 
 pub spec fn Device.conflict_wait_ms(self) -> Int {

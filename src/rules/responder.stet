@@ -58,11 +58,7 @@ spec fn goodbyes(devices: [Device], records: [Record]) -> [List<u8>] {
 }
 
 spec fn goodbye(device: Device, records: [Record]) -> [List<u8>] {
-  if device.is_listed() and not device.is_live() and device.is_in_conflict(records) {
-    [device.identity.ptr_goodbye_bytes()]
-  } else {
-    []
-  }
+  if device.is_in_conflict(records) { device.goodbyes_on_conflict() } else { [] }
 }
 
 // The first probes of the devices that these records restart, if they don't have to wait.
