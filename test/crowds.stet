@@ -13,7 +13,25 @@ const min_hub_count = 16
 // What a hub sends before a pause in which it reads nothing, and what it sends after.
 data Stall { start: Text, rest: Text = "" }
 
-fn main() { check_goodbye_among_stalled_hubs() }
+fn main() {
+  check_pauses_in_long_lines(hub_count: 127, newcomer_count: 0)
+  check_pauses_in_long_lines(hub_count: 100, newcomer_count: 100)
+  check_goodbye_among_stalled_hubs()
+}
+
+fn check_pauses_in_long_lines(hub_count: Int, newcomer_count: Int) {
+  server = pumps.start_server(memory_limit)
+  start = browse.trim().pad_end(18_000, '0')
+  stall_all(
+    admit(hub_count),
+    _ => Stall { start, rest: "00000\n" },
+    () => {
+      _newcomers = connect_newcomers(newcomer_count, start)
+      _ = tasks.sleep(1500ms)
+    },
+  )
+  pumps.stop_server(server)
+}
 
 fn check_goodbye_among_stalled_hubs() {
   server = pumps.start_server(memory_limit)
@@ -46,6 +64,18 @@ fn admit(count: Int, id_size: Int = 3) -> List<net.Conn> {
   }
 
   hubs
+}
+
+// Each sends the start of a line, unless it's closed first.
+fn connect_newcomers(count: Int, start: Str) -> List<net.Conn> {
+  var newcomers = List<net.Conn>()
+  for _ in 0..count {
+    newcomer = connect()
+    newcomer.add(start.bytes) catch _ { continue }
+    newcomers.push(newcomer)
+  }
+
+  newcomers
 }
 
 // Stalls each hub while `meanwhile` runs, and checks that it then gets every reply.
