@@ -19,6 +19,7 @@ None.
 13. A device that has never been announced leaves without a packet.
 14. A goodbye to a live device's PTR gets it announced again, but no flood of goodbyes does so more often than every 250 ms.
 15. Each announced label gets exactly one goodbye, when its device loses it or is removed.
+16. Other hubs never cost a hub that has finished a line its connection or a reply.
 
 ## Other rules
 - REMOVE or STATUS with an id of the wrong form gets `ERR bad-argument`, not `ERR not-found`.

@@ -1,7 +1,9 @@
 // Checks that under a small memory limit, other hubs never cost a hub that has finished a line its
 // connection or a reply. A simulation has no such limit.
+import codec
 import exec
 import net
+import random
 import tasks
 import ./pumps { ask, browse, connect }
 
@@ -17,6 +19,7 @@ fn main() {
   check_pauses_in_long_lines(hub_count: 127, newcomer_count: 0)
   check_pauses_in_long_lines(hub_count: 100, newcomer_count: 100)
   check_goodbye_among_stalled_hubs()
+  for seed in 0..6 { check_drawn_crowd(seed) }
 }
 
 fn check_pauses_in_long_lines(hub_count: Int, newcomer_count: Int) {
@@ -45,6 +48,55 @@ fn check_goodbye_among_stalled_hubs() {
     },
   )
   pumps.stop_server(server)
+}
+
+// Fills the server with two kinds of hub, which send the lines that cost the most memory. They
+// stall anywhere, while newcomers arrive and one hub is served each of those lines.
+fn check_drawn_crowd(seed: Int) {
+  var rng = random.new(seed)
+  server = pumps.start_server(memory_limit, id_size: 40)
+  hubs = admit(200, id_size: 40)
+  if hubs.size == 200 { panic("the server should be full") }
+
+  lines = costly_lines()
+  stalls = [draw_stall(edit rng, lines), draw_stall(edit rng, lines)]
+  split = rng.below(hubs.size)
+  stall_all(
+    hubs[1..],
+    at => stalls[if at < split { 0 } else { 1 }],
+    () => {
+      _newcomers = connect_newcomers(200, lines[1].trim())
+      for line in lines {
+        if not ask(hubs[0], line).ends_with("\n") { panic("a hub that was reading lost a reply") }
+      }
+    },
+  )
+  pumps.stop_server(server)
+}
+
+fn draw_stall(edit rng: random.Rng, lines: [Text]) -> Stall {
+  round = List.filled_by(4, _ => copy lines[rng.below(lines.size)]).join("")
+  last = lines[rng.below(lines.size)]
+  cut = rng.below(last.size)
+  Stall { start: round.repeat(rng.below(12)) + last[..cut], rest: last[cut..] }
+}
+
+fn costly_lines() -> List<Text> {
+  // A browse and a question for each instance's IPv6 address get all six records of every pump.
+  asks_all = "RECV 000000000041000000000000055f74616e6b045f746370056c6f63616c00000c8001"
+    + List.filled_by(64, at => "28{codec.hex(pumps.id_of(at, 40))}c00c001c8001").join("")
+
+  // Each pointer to this name expands to 255 bytes.
+  longest_name = "0178".repeat(127) + "00"
+  ptr = "000c0001000000780002c00c"
+  [
+    "{asks_all}\n",
+    "{asks_all.pad_end(18_005, '0')}\n",
+    "RECV 00000000{1451.hex(4)}000000000000{longest_name}00ff0001{"c00c00ff0001".repeat(1450)}\n",
+    "RECV 000084000000{621.hex(4)}00000000{longest_name}{ptr}{"c00c{ptr}".repeat(620)}\n",
+    "{"x".repeat(100_000)}\n",
+    browse,
+  ]
 }
 
 // Connects `count` hubs in turn, and returns those that the server answers. Each sends a TICK of
