@@ -11,14 +11,18 @@ import ./refusal { Refusal }
 import ./responder { Responder }
 
 const max_line_size = 18_005
-const reply_batch_size = 64 << 10
+const reply_batch_size = 16 << 10
 
 // Each command runs on a draft, so one that fails or panics leaves the state as it was.
 pub shared port Shared = SharedState<Responder>
 
 pub const options: listener.Options = listener.Options {
   files_per_connection: 0,
-  memory_per_connection: 64 << 10,
+
+  // This decides how many hubs are admitted, so it has to cover the worst. A stalled hub holds its
+  // input and a batch that may end in a reply of 100 KB, which come to under 256 KB. The rest is
+  // headroom, since the listener may close paused hubs once memory is half full.
+  memory_per_connection: 384 << 10,
 
   // Real time never closes a connection.
   idle_timeout: forever,

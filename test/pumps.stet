@@ -13,12 +13,15 @@ pub fn id_of(index: Int, id_size: Int = 3) -> Text { "p{index.zero_pad(id_size -
 pub fn start_server(variables: [exec.EnvVar] = [], id_size: Int = 3) -> exec.Child {
   program = Env.get("PROGRAM") else panic("PROGRAM isn't set")
   options = exec.Start { output: :pipe, error: :inherit, settings: variables }
-  :started(server) = exec.start(exec.any_program(program, []), options)
-    else panic("the server didn't start")
+  :started(server) =
+    exec.start(exec.any_program(program, []), options) else panic("the server didn't start")
   if Exec.stream(server, :output)?.next() is none { panic("the server didn't start") }
 
   hub = connect()
-  for index in 0..64 { _ = ask(hub, "ADD {id_of(index, id_size)} pump 10.0.0.1 80\n") }
+  for index in 0..64 {
+    _ = ask(hub, "ADD {id_of(index, id_size)} pump 10.0.0.1 80\n")
+  }
+
   for _ in 0..3 { _ = ask(hub, "TICK 250\n") }
   server
 }
