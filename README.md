@@ -47,6 +47,7 @@ The claims on probes and multicasts read a history that only proofs have (src/hi
 - When a hub disconnects without reading, each finished line that reached the server runs once, and an unfinished one doesn't (test/hang_up.stet).
 - With no open files left, a newcomer displaces no hub that has finished a line (test/no_room.sh). A TLS hello that arrives a byte at a time runs no command (src/main.tests).
 - With 16 MB, a full server gives every reply to every hub that it has admitted, while they stall on the costliest lines and newcomers arrive. A refused newcomer's line doesn't run (test/crowds.stet).
+- While 100 clients send cheap or costly lines without a break, new and connected hubs are answered within two seconds (test/floods.stet).
 - A hub that has finished sending keeps its connection until it has its replies (test/half_closed.stet). slow/stalls.stet stalls hubs on the built server for seven real minutes, so the gate leaves it out. Run it by `PROGRAM=$PWD/tmp/main PORT=5300 stet run slow/stalls.stet`.
 
 Outside the code that's proved not to crash, overflow and indexes are checked at run time. A failed check in a command would close that one connection. A change that it interrupts is dropped.

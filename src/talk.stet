@@ -24,6 +24,9 @@ pub const options: listener.Options = listener.Options {
   // headroom, since the listener may close paused hubs once memory is half full.
   memory_per_connection: 384 << 10,
 
+  // A hub's work needn't ever end, so a newcomer mustn't wait in line for those before it.
+  queues_new_callers: false,
+
   // Real time never closes a connection.
   idle_timeout: forever,
   read_timeout: forever,
