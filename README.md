@@ -45,7 +45,7 @@ The claims on probes and multicasts read a history that only proofs have (src/hi
 - src/main.tests covers the spec's examples, line endings, lines that are too long and clients that act at once. test/run.stet runs the built server with 64 devices, 9000-byte packets and 500 clients.
 - Real time closes no connection and moves no device. In src/main.tests, hubs pause for up to a simulated decade before a line, within one or without reading. They still get every reply, other clients are served, and SIGTERM stops the server.
 - When a hub disconnects without reading, each finished line that reached the server runs once, and an unfinished one doesn't (test/hang_up.stet).
-- With no open files left, a newcomer displaces no hub that has finished a line (test/no_room.sh). A TLS hello that arrives a byte at a time runs no command (src/main.tests).
+- With no open files left, a newcomer displaces no hub that has finished a line (test/no_room.sh). A TLS hello or a STUN request that arrives a byte at a time runs no command (src/main.tests).
 - With 16 MB, a full server gives every reply to every hub that it has admitted, while they stall on the costliest lines and newcomers arrive. A refused newcomer's line doesn't run (test/crowds.stet).
 - While 100 clients send cheap or costly lines without a break, new and connected hubs are answered within two seconds (test/floods.stet).
 - A hub that has finished sending keeps its connection until it has its replies (test/half_closed.stet). slow/stalls.stet stalls hubs on the built server for seven real minutes, so the gate leaves it out. Run it by `PROGRAM=$PWD/tmp/main PORT=5300 stet run slow/stalls.stet`.

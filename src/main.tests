@@ -110,10 +110,13 @@ test "a connection that begins as HTTP, TLS or STUN is closed before its command
   })
 }
 
-test "a TLS hello that arrives a byte at a time runs no command" with scenarios {
+test "a TLS hello or a STUN request that arrives a byte at a time runs no command" with scenarios {
   with_server(() => {
-    // The record's length ends in an LF, so it may be refused as a line.
-    hello = concat([[0x16, 3, 1, 2, '\n', 1, 0, 2, 6, 3, 3], "x".repeat(32)])
+    // Each one's length has an LF, so it may be refused as a line.
+    hello = each(
+      concat([[0x16, 3, 1, 2, '\n', 1, 0, 2, 6, 3, 3], "x".repeat(32)]),
+      concat([[0, 1, '\n', 0, 0x21, 0x12, 0xa4, 0x42], "x".repeat(12)]),
+    )
     var replies = "", is_closed = false
     for byte in concat([hello, "\nADD a probe 1.2.3.4 5\n"]) {
       reply = write_bytes("browser", [byte], 1s)
