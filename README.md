@@ -15,6 +15,11 @@ Then, from bash in another terminal:
 
 That prints `OK M:` with the first probe in hex, then `OK`, and then `OK a probing 150`.
 
+## Limits
+- **A hub should drop its own packets,** and not hand them in. A late echo can look like a rival: after REMOVE and ADD at a new address, the old announcement gets the device renamed.
+- **One-shot queries don't get their id back.** Every packet has id 0, so a plain DNS client that matches replies by id discards them.
+- **Silent hubs can fill the server.** A hub that has finished a line keeps its place until it disconnects, and once there's no room, newcomers are closed with no reply.
+
 ## What's proved
 These rules are proved of the code that acts on a command or a packet. It's only tested that the server reads each line and packet correctly, runs the right command exactly once, and sends back its result.
 
