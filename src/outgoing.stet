@@ -116,8 +116,10 @@ fn batches(bundles: [Bundle]) -> List<[Bundle]> {
     invariant full.flat_map(each => each) == bundles[..first]
     invariant packet_size == response_of(batch).size
 
-    // Each finished batch fits, and was closed only because the next bundle didn't.
+    // Each finished batch fits.
     invariant every each in full { each.size == 1 or (each.size > 1 and fits(each)) }
+
+    // It was closed only because the next bundle didn't.
     invariant if full.last() is some(last) { not fits(last + [bundles[first]]) }
 
     size = section_size(bundle.answers) + section_size(bundle.additional)

@@ -262,9 +262,7 @@ fn run_due_steps(edit devices: List<Device>) -> List<Transmission> {
   }
 
   var sent = List<Transmission>()
-  for at, edit device in devices {
-    invariant outgoing.are_multicasts(sent, (old devices)[..at].flat_map(was => was.packets_due(0)))
-
+  for edit device in devices {
     if device.run_due_step() is some(packet) { sent.push(:multicast(packet)) }
   }
 

@@ -44,7 +44,7 @@ pub proof fn no_record_is_shared(a: Identity, b: Identity, record: Record) {
   if dns.copies_of(record, a.records) > 0 and dns.copies_of(record, b.records) > 0 {
     // The record would then begin with both labels.
     label_is_in(a, record)
-    label_is_in(b, record)
+    label_is_in(b, record)  // So the labels would be the same.
   }
 }
 
@@ -59,9 +59,6 @@ proof fn label_is_in(own: Identity, record: Record) {
     if dns.is_same_record(each, record) {
       begins_with_label(if record.record_type == 12 { record.data } else { record.name }, own.label)
     }
-  } by {
-    ours = if record.record_type == 12 { each.data } else { each.name }
-    prove ours[0] == own.label.size and ours[1..1 + own.label.size] == own.label
   }
 }
 

@@ -19,7 +19,7 @@ proof fn no_record_twice(devices: [Device], query: Query, record: Record) {
       dns.copies_of(record, other.identity.records) == 0
         or dns.copies_of(record, last.identity.records) == 0
     } by {
-      device.label_has_no_capitals(other)
+      device.label_has_no_capitals(other)  // So two labels can't differ only in case.
       identity.no_record_is_shared(other.identity, last.identity, record)
     }
   }

@@ -25,8 +25,6 @@ pub proof fn response_reads_back(answers: [Record], additional: [Record]) {
   claim has_response(response(answers, additional), answers, additional)
 
   packet = response(answers, additional)
-  start = header(0x8400, 0, answers.size, 0, additional.size)
-  parts_appear(packet, 0, start + section(answers, true), section(additional, true))
   header_reads_back(packet, 0x8400, 0, answers.size, 0, additional.size)
   records_read_back(packet, 12, answers, true)
 
