@@ -1,7 +1,7 @@
 # Notes
 
 ## Open questions
-None.
+- **When clients keep arriving faster than they can be served, should a newcomer be refused or kept waiting?** Here, once many of them are giving up, one that has waited 250 ms to be admitted may be closed with no reply, as if it didn't fit, and none of its lines runs. The other choice is a wait that grows with the backlog, well past two seconds.
 
 ## Rules that must always hold
 1. No two of my devices ever go by the same label, and a renamed one takes the first free number.
@@ -29,5 +29,4 @@ None.
 - If a hub disconnects without reading its replies, each finished line that reached the server still runs. The hub's own system may drop lines that it hadn't sent yet, so only a reply shows that a line ran.
 - While a hub leaves the network's buffers full of unread replies, its later lines wait to run until it reads. One that writes megabytes before it reads can block for good.
 - The server admits one connection for each 768 KB of its memory limit, so 21 with 16 MB, and no more than its open files allow. When it's full, a new client may take the place of one that hasn't finished its first line.
-- If clients keep arriving faster than they can be served, and many give up waiting, a newcomer that has waited 250 ms may be closed with no reply, as if the server were full.
 - The server prints `listening on 127.0.0.1:PORT` when it's ready, and stops on SIGTERM or SIGINT, after about 2 s if a hub is within a line or has replies to read. It exits with 2 if PORT is missing or invalid, and with 1 if it can't listen.
