@@ -5,7 +5,8 @@ import exec
 import net
 import random
 import tasks
-import ./pumps { ask, browse, connect }
+import ./harness { ask, browse, connect, stop_server }
+import ./pumps { start_full_server }
 
 const memory_limit: List<exec.EnvVar> = [exec.EnvVar { name: "STET_MEMORY", value: "16M" }]
 
@@ -23,7 +24,7 @@ fn main() {
 }
 
 fn check_pauses_in_long_lines(hub_count: Int, newcomer_count: Int) {
-  server = pumps.start_server(memory_limit)
+  server = start_full_server(memory_limit)
   start = browse.trim().pad_end(18_000, '0')
   stall_all(
     admit(hub_count),
@@ -33,11 +34,11 @@ fn check_pauses_in_long_lines(hub_count: Int, newcomer_count: Int) {
       _ = tasks.sleep(1500ms)
     },
   )
-  pumps.stop_server(server)
+  stop_server(server)
 }
 
 fn check_goodbye_among_stalled_hubs() {
-  server = pumps.start_server(memory_limit)
+  server = start_full_server(memory_limit)
   hubs = admit(101)
   stall_all(
     hubs[1..],
@@ -47,14 +48,14 @@ fn check_goodbye_among_stalled_hubs() {
       if replies.size != 6 or not replies[0].starts_with("OK M:") { panic("a goodbye was lost") }
     },
   )
-  pumps.stop_server(server)
+  stop_server(server)
 }
 
 // Fills the server with two kinds of hub, which send the lines that cost the most memory. They
 // stall anywhere, while newcomers arrive and one hub is served each of those lines.
 fn check_drawn_crowd(seed: Int) {
   var rng = random.new(seed)
-  server = pumps.start_server(memory_limit, id_size: 40)
+  server = start_full_server(memory_limit, id_size: 40)
   hubs = admit(200, id_size: 40)
   if hubs.size == 200 { panic("the server should be full") }
 
@@ -71,7 +72,7 @@ fn check_drawn_crowd(seed: Int) {
       }
     },
   )
-  pumps.stop_server(server)
+  stop_server(server)
 }
 
 fn draw_stall(edit rng: random.Rng, lines: [Text]) -> Stall {

@@ -3,8 +3,8 @@
 import exec
 import net
 import tasks
-import unix
-import ./pumps { ask, browse, connect }
+import ./harness { ask, browse, connect, signal, stop_server }
+import ./pumps { start_full_server }
 
 const client_count = 100
 const longest_wait = 2s
@@ -21,7 +21,7 @@ const flood_lines: List<Text> = [
 
 fn main() {
   for line in flood_lines {
-    server = pumps.start_server()
+    server = start_full_server()
     hub = connect()
     check_status(hub, "the first hub")
     during_flood(server, line, () => {
@@ -32,7 +32,7 @@ fn main() {
       }
     })
 
-    pumps.stop_server(server)
+    stop_server(server)
   }
 }
 
@@ -62,10 +62,6 @@ fn flood(client: net.Conn, lines: Str) {
     },
   ) catch _ {}
   if not tasks.is_canceled() { panic("a flooding client was cut off") }
-}
-
-fn signal(server: exec.Child, kind: unix.SignalKind) {
-  if Exec.signal(server, kind, false) is not :done { panic("the server is gone") }
 }
 
 fn check_status(hub: net.Conn, who: Str) {

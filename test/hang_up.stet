@@ -1,16 +1,12 @@
 // Checks that the built server runs the finished lines of a hub that disconnects without reading
-// its replies. A simulated network loses those lines itself. It gets the program's path in PROGRAM,
-// and a free port in PORT.
+// its replies. A simulated network loses those lines itself.
 import exec
-import io
 import net
 import random
-import settings
 import tasks
-import unix
-
-// Asks for every device by unicast, which is answered every time.
-const question = "RECV 000000000001000000000000055f74616e6b045f746370056c6f63616c00000c8001\n"
+import ./harness {
+  browse, connect, open_file_count, replies_to, signal, start_server, stop_server, wait_for,
+}
 
 // The server's side of a connection holds this much, even if the server reads none of it.
 const max_sent_size = 40_000
@@ -25,40 +21,34 @@ type Timing = before_reading | while_replying
 type Ending = close | reset
 
 fn main() {
-  program = Env.get("PROGRAM") else panic("PROGRAM isn't set")
-  port = settings.port("PORT") else panic("PORT isn't set")
-  command = exec.any_program(program, [])
-  :started(server) = exec.start(command, exec.Start { output: :pipe, error: :inherit })
-    else panic("the server didn't start")
-  if Exec.stream(server, :output)?.next() is none { panic("the server didn't start") }
-
+  server = start_server()
   _ = tasks.sleep(4s)  // The runtime opens a few more files just after the server is ready.
   idle_file_count = open_file_count(server)
-  check_last_remove(port)
+  check_last_remove()
 
-  // These fill the table, but for one place, which makes the answer to the question long.
-  _ = replies_to(port, List.filled_by(24, i => "ADD {i.zero_pad(40)} pump 10.0.0.1 80\n").join(""))
-  _ = replies_to(port, "TICK 1000\n".repeat(4))
+  // These fill the table, but for one place, which makes the answer to a browse long.
+  _ = replies_to(List.filled_by(24, i => "ADD {i.zero_pad(40)} pump 10.0.0.1 80\n").join(""))
+  _ = replies_to("TICK 1000\n".repeat(4))
   var rng = random.new(0)
   for filler in Filler.all {
     for timing in Timing.all {
       for ending in Ending.all {
         pairs = draw_pairs(edit rng, filler)
-        check_each_line_runs_once(server, port, idle_file_count, pairs, timing, ending)
+        check_each_line_runs_once(server, idle_file_count, pairs, timing, ending)
       }
     }
   }
 
-  if exec.stop(server, :term, 10s) is not :exited(0) { panic("the server didn't stop cleanly") }
+  stop_server(server)
 }
 
-fn check_last_remove(port: net.Port) {
+fn check_last_remove() {
   additions = List.filled_by(40, i => "ADD pump-{i} pump 10.0.0.{i} 80\n").join("")
-  hub = net.connect("127.0.0.1", port)
+  hub = connect()
   hub.add((additions + "TICK 250\n".repeat(3) + "TICK 1000\nREMOVE pump-0\n").bytes)
   Net.close(hub)
-  wait_for("the pumps should go live", () => status(port, "pump-1") == "OK pump-1 live -")
-  wait_for("the last REMOVE should run", () => status(port, "pump-0") == "ERR not-found")
+  wait_for("the pumps should go live", () => status("pump-1") == "OK pump-1 live -")
+  wait_for("the last REMOVE should run", () => status("pump-0") == "ERR not-found")
 }
 
 // Each item is a line of filler and then a TICK of 1 ms.
@@ -67,7 +57,7 @@ fn draw_pairs(edit rng: random.Rng, filler: Filler) -> List<Text> {
   loop {
     line: Text = match filler {
       :short_replies => "RECV {"00".repeat(20 + rng.below(100))}\n"
-      :long_replies => question
+      :long_replies => browse
       :long_lines => "{"x".repeat(17_900 + rng.below(2000))}TICK 1\n"
     }
 
@@ -81,14 +71,13 @@ fn draw_pairs(edit rng: random.Rng, filler: Filler) -> List<Text> {
 // A device's wait counts the ticks that have run. The last one is unfinished, so it mustn't.
 fn check_each_line_runs_once(
   server: exec.Child,
-  port: net.Port,
   idle_file_count: Int,
   pairs: [Text],
   timing: Timing,
   ending: Ending,
 ) {
-  _ = replies_to(port, "REMOVE timer\nADD timer pump 10.0.0.1 80\n" + "TICK 250\n".repeat(3))
-  hub = net.connect("127.0.0.1", port)
+  _ = replies_to("REMOVE timer\nADD timer pump 10.0.0.1 80\n" + "TICK 250\n".repeat(3))
+  hub = connect()
   signal(server, :stop)
   hub.add((pairs.join("") + "TICK 1").bytes)
   wait_for("the lines should reach the server", () => Net.unacked_bytes(hub) == 0)
@@ -104,33 +93,9 @@ fn check_each_line_runs_once(
 
   signal(server, :cont)
   expected = "OK timer live {1000 - pairs.size}"
-  wait_for("every finished line should run", () => status(port, "timer") == expected)
+  wait_for("every finished line should run", () => status("timer") == expected)
   wait_for("the hub's socket should be closed", () => open_file_count(server) == idle_file_count)
-  if status(port, "timer") != expected { panic("too many ticks ran") }
+  if status("timer") != expected { panic("too many ticks ran") }
 }
 
-fn signal(server: exec.Child, kind: unix.SignalKind) {
-  if Exec.signal(server, kind, false) is not :done { panic("the server is gone") }
-}
-
-fn open_file_count(server: exec.Child) -> Int { io.list_names("/proc/{Exec.pid(server)}/fd").size }
-
-fn wait_for<E>(rule: Str, holds: fn() -> Bool fails E) {
-  for _ in 0..1000 {
-    if holds() { return }
-    _ = tasks.sleep(10ms)
-  }
-
-  panic("{rule} within 10 s")
-}
-
-fn status(port: net.Port, id: Str) -> Text { replies_to(port, "STATUS {id}\n").trim() }
-
-fn replies_to(port: net.Port, lines: Str) -> Text {
-  hub = net.connect("127.0.0.1", port)
-  hub.add(lines.bytes)
-  Net.shutdown(hub)
-  var replies = List<u8>()
-  while hub.next() is some(bytes) { replies.extend(bytes) }
-  replies.utf8_lossy()
-}
+fn status(id: Str) -> Text { replies_to("STATUS {id}\n").trim() }

@@ -1,50 +1,31 @@
-// Checks the built server over real sockets, with many clients and the largest inputs. It gets the
-// program's path in PROGRAM, and a free port in PORT.
+// Checks the built server over real sockets, with many clients and the largest inputs.
 import codec
-import exec
 import net
-import settings
+import ./harness { ask, connect, read_replies, start_server, stop_server }
 
 fn main() {
-  program = Env.get("PROGRAM") else panic("PROGRAM isn't set")
-  port = settings.port("PORT") else panic("PORT isn't set")
-  command = exec.any_program(program, [])
-  :started(server) = exec.start(command, exec.Start { output: :pipe, error: :inherit })
-    else panic("the server didn't start")
-  if Exec.stream(server, :output)?.next() is none { panic("the server didn't start") }
-
-  hub = net.connect("127.0.0.1", port)
+  server = start_server()
+  hub = connect()
   check_largest_packets(hub)
   check_goodbyes_while_probing(hub)
   check_goodbyes_to_labels(hub)
   check_long_lines(hub)
-  check_many_clients(port)
-  if exec.stop(server, :term, 10s) is not :exited(0) { panic("the server didn't stop cleanly") }
-}
-
-// Returns the next reply. Only one may be on its way.
-fn read_reply(client: net.Conn) -> Text {
-  var reply = List<u8>()
-  while not reply.ends_with("\n") { reply.extend(client.next() else panic("no reply")) }
-  reply.utf8_lossy()
-}
-
-fn ask(hub: net.Conn, line: Str) -> Text {
-  hub.add("{line}\n".bytes)
-  read_reply(hub)
+  check_many_clients()
+  stop_server(server)
 }
 
 fn check_reply(hub: net.Conn, line: Str, expected: Str) {
-  reply = ask(hub, line)
+  reply = ask(hub, "{line}\n")
   if reply != "{expected}\n" { panic("{line.first_bytes(60)} got {reply.first_bytes(60)}") }
 }
 
+fn is_ok(reply: Str) -> Bool { reply.words().first() == "OK" and reply.ends_with("\n") }
+
 // Returns the packets that a command sends.
 fn packets_for(hub: net.Conn, line: Str) -> List<List<u8>> {
-  reply = ask(hub, line)
-  fields = reply.words().list()
-  if fields[0] != "OK" { panic("{line.first_bytes(60)} got {reply}") }
-  packets = fields[1..].map(field => codec.from_hex(field[2..]) else panic("bad hex"))
+  reply = ask(hub, "{line}\n")
+  if not is_ok(reply) { panic("{line.first_bytes(60)} got {reply}") }
+  packets = reply.words().list()[1..].map(field => codec.from_hex(field[2..]) else panic("bad hex"))
   if packets.any(packet => packet.size > 1400) { panic("a packet is too large") }
   packets
 }
@@ -178,11 +159,11 @@ fn check_long_lines(hub: net.Conn) {
   check_reply(hub, "TICK 0", "OK")
 }
 
-fn check_many_clients(port: net.Port) {
+fn check_many_clients() {
   var clients = List<net.Conn>(), replies = List<Text>()
-  for _ in 0..500 { clients.push(net.connect("127.0.0.1", port)) }
+  for _ in 0..500 { clients.push(connect()) }
   for i, client in clients { client.add("ADD client-{i} pump 10.0.0.1 80\n".bytes) }
-  for client in clients { replies.push(read_reply(client)) }
-  if replies.count(reply => reply.starts_with("OK")) != 64 { panic("64 clients should succeed") }
+  for client in clients { replies.push(read_replies(client, 1)) }
+  if replies.count(reply => is_ok(reply)) != 64 { panic("64 clients should succeed") }
   if replies.count(reply => reply == "ERR full\n") != 436 { panic("the rest should be refused") }
 }
