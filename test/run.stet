@@ -37,12 +37,21 @@ fn counts_in(packets: [List<u8>]) -> (Int, Int) {
   (answers, additional)
 }
 
-fn longest_id(index: Int) -> Text { index.zero_pad(40) }
+// Fills the table with devices that have the longest ids, and returns those ids.
+fn fill_table(hub: net.Conn) -> List<Text> {
+  ids = List.filled_by(64, index => index.zero_pad(40))
+  for id in ids { _ = packets_for(hub, "ADD {id} probe 10.0.0.1 65535") }
+  ids
+}
 
-// The rest of these build packets in hex.
+// The next few build packets in hex.
 fn name(dotted: Str) -> Text {
   dotted.split('.').map(label => label.size.hex(2) + codec.hex(label)).join("") + "00"
 }
+
+// A header's flags.
+const query = "0000"
+const response = "8400"
 
 type Section = questions | answers | authority
 
@@ -56,16 +65,19 @@ fn largest_recv(flags: Str, section: Section, first: [Text], repeated: Str) -> T
   "RECV " + "0000{flags}{counts.join("")}0000{start}{repeated.repeat(repeats)}".pad_end(18_000, '0')
 }
 
+// Returns a RECV in which a rival gives each of these ids' host names the address 10.0.0.200.
+fn rival_claims(ids: [Text], flags: Str, section: Section) -> Text {
+  address = "000100010000007800040a0000c8"
+  largest_recv(flags, section, ids.map(id => name("{id}.local") + address), "c00c{address}")
+}
+
 fn check_largest_packets(hub: net.Conn) {
-  ids = List.filled_by(64, index => longest_id(index))
-  for id in ids { _ = packets_for(hub, "ADD {id} probe 10.0.0.1 65535") }
+  ids = fill_table(hub)
 
   // A rival claims every host name, first in a probe and then in a response.
-  address = "000100010000007800040a0000c8"
-  claims = ids.map(id => name("{id}.local") + address)
-  check_reply(hub, largest_recv("0000", :authority, claims, "c00c{address}"), "OK")
+  check_reply(hub, rival_claims(ids, query, :authority), "OK")
   for id in ids { check_reply(hub, "STATUS {id}", "OK {id} probing 1000") }
-  probes = packets_for(hub, largest_recv("8400", :answers, claims, "c00c{address}"))
+  probes = packets_for(hub, rival_claims(ids, response, :answers))
   if probes.size != 64 { panic("every device should probe again") }
   for _ in 0..5 { _ = packets_for(hub, "TICK 86400000") }
   for id in ids { check_reply(hub, "STATUS {id}", "OK {id}-2 live -") }
@@ -76,29 +88,29 @@ fn check_largest_packets(hub: net.Conn) {
     questions.push(name("{id}-2.local") + "00ff8001")
   }
 
-  responses = packets_for(hub, largest_recv("0000", :questions, questions, "c00c00ff8001"))
+  responses = packets_for(hub, largest_recv(query, :questions, questions, "c00c00ff8001"))
   if counts_in(responses) != (256, 64) { panic("every record should be sent once") }
 
   // A browse by multicast brings four records for each device, and a second one gets nothing.
-  browse = largest_recv("0000", :questions, [name("_tank._tcp.local") + "000c0001"], "c00c000c0001")
+  browse = largest_recv(query, :questions, [name("_tank._tcp.local") + "000c0001"], "c00c000c0001")
   _ = packets_for(hub, "TICK 1000")
   if counts_in(packets_for(hub, browse)) != (64, 256) { panic("a browse should bring the rest") }
   check_reply(hub, browse, "OK")
 
   // Every name lacks an IPv6 address.
   lacking = questions[1..].map(question => question.replace("00ff8001", "001c8001"))
-  denials = packets_for(hub, largest_recv("0000", :questions, lacking, "c00c001c8001"))
+  denials = packets_for(hub, largest_recv(query, :questions, lacking, "c00c001c8001"))
   if counts_in(denials) != (128, 0) { panic("every NSEC should be sent once") }
 
   // Each pointer here expands to a name of 255 bytes.
   longest_name = name("x.".repeat(126) + "x")
   check_reply(
     hub,
-    largest_recv("0000", :questions, ["{longest_name}00ff0001"], "c00c00ff0001"),
+    largest_recv(query, :questions, ["{longest_name}00ff0001"], "c00c00ff0001"),
     "OK",
   )
   ptr = "000c0001000000780002c00c"
-  check_reply(hub, largest_recv("8400", :answers, [longest_name + ptr], "c00c{ptr}"), "OK")
+  check_reply(hub, largest_recv(response, :answers, [longest_name + ptr], "c00c{ptr}"), "OK")
 
   // The first record's data, at offset 23, is a chain of 2000 pointers that every other name
   // follows.
@@ -107,7 +119,7 @@ fn check_largest_packets(hub: net.Conn) {
   follower = "{chain_end}000c0001000000780002{chain_end}"
   check_reply(
     hub,
-    largest_recv("8400", :answers, ["0000100001000000780fa0{chain}"], follower),
+    largest_recv(response, :answers, ["0000100001000000780fa0{chain}"], follower),
     "OK",
   )
 
@@ -118,13 +130,10 @@ fn check_largest_packets(hub: net.Conn) {
 
 // One response sends a full table of announced devices back to probing, and each says goodbye.
 fn check_goodbyes_while_probing(hub: net.Conn) {
-  ids = List.filled_by(64, index => longest_id(index))
-  for id in ids { _ = packets_for(hub, "ADD {id} probe 10.0.0.1 65535") }
+  ids = fill_table(hub)
   for _ in 0..3 { _ = packets_for(hub, "TICK 250") }
 
-  address = "000100010000007800040a0000c8"
-  claims = ids.map(id => name("{id}.local") + address)
-  _ = packets_for(hub, largest_recv("8400", :answers, claims, "c00c{address}"))
+  _ = packets_for(hub, rival_claims(ids, response, :answers))
   for id in ids {
     check_reply(hub, "STATUS {id}", "OK {id} probing 250")
     if counts_in(packets_for(hub, "REMOVE {id}")) != (4, 0) { panic("no goodbye while probing") }
@@ -133,19 +142,16 @@ fn check_goodbyes_while_probing(hub: net.Conn) {
 
 // One response withdraws a full table of devices, and later one costs each its announced label.
 fn check_goodbyes_to_labels(hub: net.Conn) {
-  ids = List.filled_by(64, index => longest_id(index))
-  for id in ids { _ = packets_for(hub, "ADD {id} probe 10.0.0.1 65535") }
+  ids = fill_table(hub)
   for _ in 0..4 { _ = packets_for(hub, "TICK 1000") }
 
   // The first record has the service's name at offset 12, where the others point.
-  goodbyes = ids.map(id => "c00c000c000100000000002b28{codec.hex(id)}c00c")
+  withdrawals = ids.map(id => "c00c000c000100000000002b28{codec.hex(id)}c00c")
   first = name("_tank._tcp.local") + "000c0001000000000002c00c"
-  check_reply(hub, largest_recv("8400", :answers, [first] + goodbyes, goodbyes[0]), "OK")
+  check_reply(hub, largest_recv(response, :answers, [first] + withdrawals, withdrawals[0]), "OK")
   if counts_in(packets_for(hub, "TICK 250")) != (256, 0) { panic("all should be announced again") }
 
-  address = "000100010000007800040a0000c8"
-  claims = ids.map(id => name("{id}.local") + address)
-  conflict = largest_recv("8400", :answers, claims, "c00c{address}")
+  conflict = rival_claims(ids, response, :answers)
   _ = packets_for(hub, conflict)
   packets = packets_for(hub, conflict)
   if packets.size != 128 or counts_in(packets[..64]) != (64, 0) { panic("no goodbye to a label") }
