@@ -3,7 +3,13 @@ import tasks
 import server/scenarios {
   checkpoint, close, day, send_sigterm, wait, write_bytes, write_bytes_until,
 }
+import ./hex_packets {
+  Device, Record, labels, name, pointer, port_80, query, question, response, service,
+}
 import ./traffic { Setting }
+
+const a = Device { label: "a", kind: "probe", address: [10, 0, 0, 5] }
+const b = Device { label: "b", kind: "pump", address: [10, 0, 0, 6] }
 
 fn with_server(scenario: fn()) { scenarios.run(main, scenario) }
 
@@ -74,8 +80,8 @@ test "ticks from several clients take effect one at a time" with scenarios {
   with_server(() => {
     _ = send("hub", "ADD a probe 10.0.0.5 80\n")
     replies = simulate(only: [], () => tasks.map_index(5, i => send("client-{i}", "TICK 1000\n")))
-    expect replies.count(reply => reply == "OK M:{probe_of_a}\n") == 2
-    expect replies.count(reply => reply == "OK M:{announcement_of_a}\n") == 2
+    expect replies.count(reply => reply == "OK M:{a.probe()}\n") == 2
+    expect replies.count(reply => reply == "OK M:{a.announcement()}\n") == 2
     expect send("hub", "STATUS a\nSTATUS b\n") == "OK a live -\nERR not-found\n"
   })
 }
@@ -134,7 +140,7 @@ test "a hub that has been quiet for over a minute can still remove its device" w
   with_server(() => {
     _ = send("hub", "ADD a probe 10.0.0.5 80\n" + "TICK 250\n".repeat(3) + "TICK 1000\n")
     wait(65s)
-    expect send("hub", "REMOVE a\n") == "OK M:{goodbye_of_a}\n"
+    expect send("hub", "REMOVE a\n") == "OK M:{a.removal_goodbye()}\n"
     expect send("other", "STATUS a\n") == "ERR not-found\n"
   })
 }
@@ -210,7 +216,7 @@ fn stall_hub(stall: Stall) -> Remainder {
       // The replies are several times what the network holds, so the TICK has to wait.
       lines = "ADD b pump 10.0.0.6 80\nREMOVE b\n".repeat(1000) + "TICK 5\n"
       expect write_bytes_until("hub", lines, 0s, _ => true).bytes() == ""
-      Remainder { text: "", replies: "OK M:{probe_of_b}\nOK\n".repeat(1000) + "OK\n" }
+      Remainder { text: "", replies: "OK M:{b.probe()}\nOK\n".repeat(1000) + "OK\n" }
     }
   }
 }
@@ -220,7 +226,8 @@ test "a stalled hub holds up nobody, and gets every reply when it goes on" with 
     remainder = stall_hub(each(Stall.all))
     each(Pause.all).pass()
     expect send("newcomer", "STATUS a\n") == "OK a live 1000\n"
-    expect send("hub", remainder.text + "REMOVE a\n") == remainder.replies + "OK M:{goodbye_of_a}\n"
+    expect send("hub", remainder.text + "REMOVE a\n")
+      == remainder.replies + "OK M:{a.removal_goodbye()}\n"
   })
 }
 
@@ -279,227 +286,161 @@ test "a shutdown doesn't wait for an idle client" with scenarios {
   })
 }
 
-// The packets of the spec's examples, with a line for the header and for each entry.
-const probe_of_a = "000000000002000000030000"
-  + "0161055f74616e6b045f746370056c6f63616c0000ff8001"
-  + "0161056c6f63616c0000ff8001"
-  + "0161055f74616e6b045f746370056c6f63616c000021000100000078000f0000000000500161056c6f63616c00"
-  + "0161055f74616e6b045f746370056c6f63616c000010000100001194000b0a6b696e643d70726f6265"
-  + "0161056c6f63616c00000100010000007800040a000005"
+fn receive(packet: Str) -> Text { send("hub", "RECV {packet}\n") }
 
-const announcement_of_a = "000084000000000400000000"
-  + "055f74616e6b045f746370056c6f63616c00000c00010000119400140161055f74616e6b045f746370056c6f63616c00"
-  + "0161055f74616e6b045f746370056c6f63616c000021800100000078000f0000000000500161056c6f63616c00"
-  + "0161055f74616e6b045f746370056c6f63616c000010800100001194000b0a6b696e643d70726f6265"
-  + "0161056c6f63616c00000180010000007800040a000005"
+// Hands in a response in which a rival has the device's host name.
+fn conflict_with(device: Device) -> Text { receive(response([device.rival().address_record()])) }
 
-const goodbye_of_a = "000084000000000400000000"
-  + "055f74616e6b045f746370056c6f63616c00000c00010000000000140161055f74616e6b045f746370056c6f63616c00"
-  + "0161055f74616e6b045f746370056c6f63616c000021800100000000000f0000000000500161056c6f63616c00"
-  + "0161055f74616e6b045f746370056c6f63616c000010800100000000000b0a6b696e643d70726f6265"
-  + "0161056c6f63616c00000180010000000000040a000005"
-
-const probe_of_b = "000000000002000000030000"
-  + "0162055f74616e6b045f746370056c6f63616c0000ff8001"
-  + "0162056c6f63616c0000ff8001"
-  + "0162055f74616e6b045f746370056c6f63616c000021000100000078000f0000000000500162056c6f63616c00"
-  + "0162055f74616e6b045f746370056c6f63616c000010000100001194000a096b696e643d70756d70"
-  + "0162056c6f63616c00000100010000007800040a000006"
-
-const probe_of_b_2 = "000000000002000000030000"
-  + "03622d32055f74616e6b045f746370056c6f63616c0000ff8001"
-  + "03622d32056c6f63616c0000ff8001"
-  + "03622d32055f74616e6b045f746370056c6f63616c0000210001000000780011"
-  + "00000000005003622d32056c6f63616c00"
-  + "03622d32055f74616e6b045f746370056c6f63616c000010000100001194000a096b696e643d70756d70"
-  + "03622d32056c6f63616c00000100010000007800040a000006"
+// With this in its authority section, a query is another host's probe.
+const strangers_address = Record {
+  name: name("x.local"),
+  record_type: :a,
+  ttl: 120,
+  data: "0a000009",
+}
 
 test "the spec's examples" with scenarios {
   with_server(() => {
-    expect send("hub", "ADD a probe 10.0.0.5 80\n") == "OK M:{probe_of_a}\n"
-    expect send("hub", "TICK 250\n") == "OK M:{probe_of_a}\n"
-    expect send("hub", "TICK 5000\n") == "OK M:{probe_of_a}\n"
-    expect send("hub", "TICK 250\n") == "OK M:{announcement_of_a}\n"
-    expect send("hub", "RECV 0000000000010000000000000161056c6f63616c0000010001\n") == "OK\n"
-    expect send("hub", "RECV 0000000000010000000000000161056c6f63616c0000018001\n")
-      == "OK U:0000840000000001000000010161056c6f63616c00000180010000007800040a000005"
-        + "0161056c6f63616c00002f800100000078000c0161056c6f63616c00000140\n"
-    knows_address =
-      "0000000000010001000000000161056c6f63616c0000018001c00c000100010000003c00040a000005"
-    expect send("hub", "RECV {knows_address}\n") == "OK\n"
-    expect send("hub", "RECV 000000000001000000000000c00c00010001\n") == "ERR bad-packet\n"
-    expect send("hub", "REMOVE a\n") == "OK M:{goodbye_of_a}\n"
+    expect send("hub", "ADD a probe 10.0.0.5 80\n") == "OK M:{a.probe()}\n"
+    expect send("hub", "TICK 250\n") == "OK M:{a.probe()}\n"
+    expect send("hub", "TICK 5000\n") == "OK M:{a.probe()}\n"
+    expect send("hub", "TICK 250\n") == "OK M:{a.announcement()}\n"
+    expect receive(query([question(a.host(), :a)])) == "OK\n"
 
-    expect send("hub", "ADD b pump 10.0.0.6 80\n") == "OK M:{probe_of_b}\n"
-    rival_probe =
-      "0000000000010000000100000162056c6f63616c0000ff8001" + "c00c000100010000007800040a0000c8"
-    expect send("hub", "RECV {rival_probe}\n") == "OK\n"
+    by_unicast = question(a.host(), :a, wants_unicast: true)
+    expect receive(query([by_unicast]))
+      == "OK U:{response([a.address_record()], [a.host_nsec()])}\n"
+    known = Record { ..a.address_record(), name: pointer(12), ttl: 60 }
+    expect receive(query([by_unicast], [known])) == "OK\n"
+
+    // This name is a pointer to itself.
+    expect receive(query([question(pointer(12), :a)])) == "ERR bad-packet\n"
+    expect send("hub", "REMOVE a\n") == "OK M:{a.removal_goodbye()}\n"
+
+    expect send("hub", "ADD b pump 10.0.0.6 80\n") == "OK M:{b.probe()}\n"
+    asked = question(b.host(), :any_type, wants_unicast: true)
+    claimed = Record { ..b.rival().address_record(), name: pointer(12) }
+    expect receive(query([asked], authority: [claimed])) == "OK\n"
     expect send("other", "STATUS b\n") == "OK b probing 1000\n"
-    expect send(
-      "hub",
-      "RECV 0000840000000001000000000162056c6f63616c00000180010000007800040a0000c8\n",
-    ) == "OK M:{probe_of_b_2}\n"
+    expect conflict_with(b) == "OK M:{b.renamed("b-2").probe()}\n"
   })
 }
-
-const announcement_of_b_2 = "000084000000000400000000"
-  + "055f74616e6b045f746370056c6f63616c00000c0001000011940016"
-  + "03622d32055f74616e6b045f746370056c6f63616c00"
-  + "03622d32055f74616e6b045f746370056c6f63616c0000218001000000780011"
-  + "00000000005003622d32056c6f63616c00"
-  + "03622d32055f74616e6b045f746370056c6f63616c000010800100001194000a096b696e643d70756d70"
-  + "03622d32056c6f63616c00000180010000007800040a000006"
 
 test "a record of another class doesn't shorten R10's gap, but its data can be malformed"
     with scenarios {
   with_server(() => {
     _ = send("hub", "ADD b pump 10.0.0.6 80\n")
-    _ = send("hub", "RECV 0000840000000001000000000162056c6f63616c00000180010000007800040a0000c8\n")
-    expect send("hub", "TICK 250\n") == "OK M:{probe_of_b_2}\n"
-    expect send("other", "TICK 250\n") == "OK M:{probe_of_b_2}\n"
-    expect send("hub", "TICK 250\n") == "OK M:{announcement_of_b_2}\n"
+    _ = conflict_with(b)
+    b_2 = b.renamed("b-2")
+    expect send("hub", "TICK 250\n") == "OK M:{b_2.probe()}\n"
+    expect send("other", "TICK 250\n") == "OK M:{b_2.probe()}\n"
+    expect send("hub", "TICK 250\n") == "OK M:{b_2.announcement()}\n"
     expect send("hub", "TICK 250\n") == "OK\n"
 
-    // The query's authority record is of class 3, and then of class 1.
-    up_to_class = "00000000000100000001000003622d32056c6f63616c00000100010178056c6f63616c000001"
-    expect send("hub", "RECV {up_to_class}00030000007800040a000009\n") == "OK\n"
-    expect send("hub", "RECV {up_to_class}00010000007800040a000009\n")
-      == "OK M:00008400000000010000000103622d32056c6f63616c00000180010000007800040a000006"
-        + "03622d32056c6f63616c00002f800100000078000e03622d32056c6f63616c00000140\n"
+    asked = question(b_2.host(), :a)
+    expect receive(query([asked], authority: [Record { ..strangers_address, class: 3 }])) == "OK\n"
+    expect receive(query([asked], authority: [strangers_address]))
+      == "OK M:{response([b_2.address_record()], [b_2.host_nsec()])}\n"
 
-    expect send("hub", "RECV 0000840000000001000000000178056c6f63616c00000c00030000007800020000\n")
-      == "ERR bad-packet\n"
+    // This PTR's data has a byte after its name.
+    bad_ptr = Record { name: name("x.local"), record_type: :ptr, class: 3, ttl: 120, data: "0000" }
+    expect receive(response([bad_ptr])) == "ERR bad-packet\n"
     expect send("other", "POST / HTTP/1.1\n") == "ERR unknown-command\n"
   })
 }
 
-// The records of b-2 as a response has them.
-const ptr_of_b_2 = "055f74616e6b045f746370056c6f63616c00000c0001000011940016"
-  + "03622d32055f74616e6b045f746370056c6f63616c00"
-
-const srv_of_b_2 = "03622d32055f74616e6b045f746370056c6f63616c0000218001000000780011"
-  + "00000000005003622d32056c6f63616c00"
-
-const txt_of_b_2 =
-  "03622d32055f74616e6b045f746370056c6f63616c000010800100001194000a096b696e643d70756d70"
-
-const address_of_b_2 = "03622d32056c6f63616c00000180010000007800040a000006"
-
-const instance_nsec_of_b_2 = "03622d32055f74616e6b045f746370056c6f63616c00002f800100000078001d"
-  + "03622d32055f74616e6b045f746370056c6f63616c0000050000800040"
-
-const host_nsec_of_b_2 = "03622d32056c6f63616c00002f800100000078000e03622d32056c6f63616c00000140"
-
-const ptr_goodbye_of_b_2 = "000084000000000100000000"
-  + "055f74616e6b045f746370056c6f63616c00000c0001000000000016"
-  + "03622d32055f74616e6b045f746370056c6f63616c00"
-
 test "an app gets everything in one reply, including what a device lacks" with scenarios {
   with_server(() => {
-    rival_address = "03622d32056c6f63616c00000180010000007800040a0000c8"
     _ = send("hub", "ADD b pump 10.0.0.6 80\n")
-    _ = send("hub", "RECV 0000840000000001000000000162056c6f63616c00000180010000007800040a0000c8\n")
+    _ = conflict_with(b)
+    b_2 = b.renamed("b-2")
     _ = send("hub", "TICK 250\n".repeat(4))
 
     // The answer to a probe for the address multicasts the host's NSEC too.
-    probe = "00000000000100000001000003622d32056c6f63616c0000010001"
-      + "0178056c6f63616c00000100010000007800040a000009"
-    expect send("hub", "RECV {probe}\n")
-      == "OK M:000084000000000100000001{address_of_b_2}{host_nsec_of_b_2}\n"
+    expect receive(query([question(b_2.host(), :a)], authority: [strangers_address]))
+      == "OK M:{response([b_2.address_record()], [b_2.host_nsec()])}\n"
 
-    browse = "055f74616e6b045f746370056c6f63616c00000c8001"
-    expect send("hub", "RECV 000000000001000000000000{browse}\n")
-      == "OK U:000084000000000100000004{ptr_of_b_2}"
-        + "{srv_of_b_2}{txt_of_b_2}{address_of_b_2}{host_nsec_of_b_2}\n"
+    browse = question(service, :ptr, wants_unicast: true)
+    details = [b_2.srv(), b_2.txt(), b_2.address_record(), b_2.host_nsec()]
+    expect receive(query([browse])) == "OK U:{response([b_2.ptr()], details)}\n"
 
-    ipv6 = "03622d32056c6f63616c00001c0001"
-    expect send("hub", "RECV 000000000001000000000000{ipv6}\n") == "OK\n"
-    expect send("hub", "TICK 1000\n") == "OK M:{announcement_of_b_2}\n"
+    ipv6 = question(b_2.host(), :aaaa)
+    expect receive(query([ipv6])) == "OK\n"
+    expect send("hub", "TICK 1000\n") == "OK M:{b_2.announcement()}\n"
 
-    // These ask for the instance's A and SRV, by unicast.
-    at_instance = "03622d32055f74616e6b045f746370c01000018001" + "c01b00218001"
-    expect send("hub", "RECV 000000000003000000000000{ipv6}{at_instance}\n")
-      == "OK M:000084000000000100000000{host_nsec_of_b_2}"
-        + " U:000084000000000200000001{srv_of_b_2}{instance_nsec_of_b_2}{address_of_b_2}\n"
+    // The pointers lead to the first question's "local", and to the second's whole name.
+    instance_address = question(labels("b-2._tank._tcp") + pointer(16), :a, wants_unicast: true)
+    instance_srv = question(pointer(27), :srv, wants_unicast: true)
+    expect receive(query([ipv6, instance_address, instance_srv]))
+      == "OK M:{response([b_2.host_nsec()])}"
+        + " U:{response([b_2.srv(), b_2.instance_nsec()], [b_2.address_record()])}\n"
 
-    // The SRV and the TXT have half their TTLs, and the A has a second less.
-    known = "03622d32c00c002100010000003c000c00000000005003622d32c017"
-      + "c02200100001000008ca000a096b696e643d70756d70"
-      + "c038000100010000003b00040a000006"
-    expect send("hub", "RECV 000000000001000300000000{browse}{known}\n")
-      == "OK U:000084000000000100000002{ptr_of_b_2}{address_of_b_2}{host_nsec_of_b_2}\n"
+    // The SRV and the TXT have half their TTLs, and the A has a second less. The pointers lead to
+    // the service's name and its "local", and then to the SRV's name and its target.
+    known = [
+      Record {
+        ..b_2.srv(),
+        name: labels("b-2") + pointer(12),
+        ttl: 60,
+        data: port_80 + labels("b-2") + pointer(23),
+      },
+      Record { ..b_2.txt(), name: pointer(34), ttl: 2250 },
+      Record { ..b_2.address_record(), name: pointer(56), ttl: 59 },
+    ]
+    expect receive(query([browse], known))
+      == "OK U:{response([b_2.ptr()], [b_2.address_record(), b_2.host_nsec()])}\n"
 
-    // Once it's probing again, only another host's NSEC conflicts with it.
-    response = "RECV 000084000000000100000000"
-    rival_nsec = "03622d32056c6f63616c00002f800100000078001103622d32056c6f63616c00000440000008"
-    expect send("hub", "{response}{rival_address}\n") == "OK M:{probe_of_b_2}\n"
-    expect send("hub", "{response}{host_nsec_of_b_2}\n") == "OK\n"
-    expect send("hub", "{response}{rival_nsec}\n")
-      == "OK M:{ptr_goodbye_of_b_2} M:{for_b_3(probe_of_b_2)}\n"
+    // Once it's probing again, only another host's NSEC conflicts with it. This one lists AAAA too.
+    rival_nsec = Record { ..b_2.host_nsec(), data: b_2.host() + "000440000008" }
+    expect conflict_with(b_2) == "OK M:{b_2.probe()}\n"
+    expect receive(response([b_2.host_nsec()])) == "OK\n"
+    expect receive(response([rival_nsec]))
+      == "OK M:{b_2.rename_goodbye()} M:{b.renamed("b-3").probe()}\n"
   })
 }
 
-const goodbye_of_b_3 = "000084000000000400000000"
-  + "055f74616e6b045f746370056c6f63616c00000c0001000000000016"
-  + "03622d33055f74616e6b045f746370056c6f63616c00"
-  + "03622d33055f74616e6b045f746370056c6f63616c0000218001000000000011"
-  + "00000000005003622d33056c6f63616c00"
-  + "03622d33055f74616e6b045f746370056c6f63616c000010800100000000000a096b696e643d70756d70"
-  + "03622d33056c6f63616c00000180010000000000040a000006"
-
-fn for_b_3(hex_for_b_2: Str) -> Text { hex_for_b_2.replace("03622d32", "03622d33") }
-
 test "a device that's removed while it probes again says goodbye" with scenarios {
   with_server(() => {
-    rival_address = "03622d32056c6f63616c00000180010000007800040a0000c8"
-    conflict = "RECV 000084000000000100000000{rival_address}\n"
     _ = send("hub", "ADD b pump 10.0.0.6 80\n")
-    _ = send("hub", "RECV 0000840000000001000000000162056c6f63616c00000180010000007800040a0000c8\n")
-    _ = send("hub", "TICK 250\n".repeat(3) + conflict.repeat(2))
+    _ = conflict_with(b)
+    _ = send("hub", "TICK 250\n".repeat(3))
+    for _ in 0..2 { _ = conflict_with(b.renamed("b-2")) }
 
-    for packet in [probe_of_b_2, probe_of_b_2, announcement_of_b_2] {
-      expect send("hub", "TICK 250\n") == "OK M:{for_b_3(packet)}\n"
+    b_3 = b.renamed("b-3")
+    for packet in [b_3.probe(), b_3.probe(), b_3.announcement()] {
+      expect send("hub", "TICK 250\n") == "OK M:{packet}\n"
     }
 
-    expect send("hub", for_b_3(conflict)) == "OK M:{for_b_3(probe_of_b_2)}\n"
-    rival_probe = "00000000000100000001000003622d33056c6f63616c0000ff8001"
-      + "03622d33056c6f63616c00000100010000007800040a0000c8"
-    expect send("hub", "RECV {rival_probe}\n") == "OK\n"
-    expect send("hub", "REMOVE b\n") == "OK M:{goodbye_of_b_3}\n"
-    expect send("hub", "ADD b pump 10.0.0.6 80\n") == "OK M:{probe_of_b}\n"
+    expect conflict_with(b_3) == "OK M:{b_3.probe()}\n"
+    asked = question(b_3.host(), :any_type, wants_unicast: true)
+    expect receive(query([asked], authority: [b_3.rival().address_record()])) == "OK\n"
+    expect send("hub", "REMOVE b\n") == "OK M:{b_3.removal_goodbye()}\n"
+    expect send("hub", "ADD b pump 10.0.0.6 80\n") == "OK M:{b.probe()}\n"
     expect send("hub", "REMOVE b\n") == "OK\n"
   })
 }
 
-const announcement_of_pump_a = "000084000000000400000000"
-  + "055f74616e6b045f746370056c6f63616c00000c00010000119400140161055f74616e6b045f746370056c6f63616c00"
-  + "0161055f74616e6b045f746370056c6f63616c000021800100000078000f0000000000500161056c6f63616c00"
-  + "0161055f74616e6b045f746370056c6f63616c000010800100001194000a096b696e643d70756d70"
-  + "0161056c6f63616c00000180010000007800040a000005"
-
-const ptr_goodbye_of_a = "000084000000000100000000"
-  + "055f74616e6b045f746370056c6f63616c00000c00010000000000140161055f74616e6b045f746370056c6f63616c00"
+const pump_a = Device { ..a, kind: "pump" }
 
 test "a live pump is announced again after another hub's goodbye to its PTR" with scenarios {
   with_server(() => {
     _ = send("hub", "ADD a pump 10.0.0.5 80\n" + "TICK 250\n".repeat(2))
-    expect send("hub", "TICK 250\n") == "OK M:{announcement_of_pump_a}\n"
-    expect send("hub", "RECV {ptr_goodbye_of_a}\n") == "OK\n"
-    expect send("hub", "TICK 250\n") == "OK M:{announcement_of_pump_a}\n"
+    expect send("hub", "TICK 250\n") == "OK M:{pump_a.announcement()}\n"
+    expect receive(response([pump_a.ptr().with_ttl(0)])) == "OK\n"
+    expect send("hub", "TICK 250\n") == "OK M:{pump_a.announcement()}\n"
 
-    // Step 5 has run. This goodbye is an additional record, with capitals and a pointer.
-    goodbye = "000084000000000000000001"
-      + "055f54414e4b045f746370056c6f63616c00000c00010000000000040141c00c"
-    expect send("hub", "RECV {goodbye}\n") == "OK\n"
+    // Step 5 has run. This time the PTR is an additional record, with capitals and a pointer.
+    ptr = Record { ..pump_a.ptr(), name: name("_TANK._tcp.local"), data: labels("A") + pointer(12) }
+    expect receive(response([], [ptr.with_ttl(0)])) == "OK\n"
     expect send("hub", "STATUS a\n") == "OK a live 250\n"
   })
 }
 
 test "a pump that's renamed says goodbye to the PTR of its announced label" with scenarios {
   with_server(() => {
-    conflict = "RECV 0000840000000001000000000161056c6f63616c00000180010000007800040a0000c8\n"
-    _ = send("hub", "ADD a pump 10.0.0.5 80\n" + "TICK 250\n".repeat(3) + conflict)
-    expect send("hub", conflict).starts_with("OK M:{ptr_goodbye_of_a} M:")
+    _ = send("hub", "ADD a pump 10.0.0.5 80\n" + "TICK 250\n".repeat(3))
+    _ = conflict_with(pump_a)
+    expect conflict_with(pump_a).starts_with("OK M:{pump_a.rename_goodbye()} M:")
     expect send("hub", "STATUS a\nREMOVE a\n") == "OK a-2 probing 250\nOK\n"
   })
 }
