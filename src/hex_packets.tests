@@ -51,8 +51,8 @@ pub fn response(answers: [Record], additional: [Record] = []) -> Text {
     + (answers + additional).map(record => record.hex(record.record_type is not :ptr)).join("")
 }
 
-// A device on port 80, as it appears under one label.
-pub data Device { label: Text, kind: Text, address: [u8; 4] }
+// A device as it appears under one label.
+pub data Device { label: Text, kind: Text, address: [u8; 4], port: Int = 80 }
 
 pub fn Device.renamed(self, label: Str) -> Device { Device { ..self, label } }
 
@@ -67,10 +67,10 @@ pub fn Device.ptr(self) -> Record {
 }
 
 // An SRV's data before its name: priority 0, weight 0 and the port.
-pub const port_80 = "000000000050"
+pub fn Device.srv_numbers(self) -> Text { "00000000{@port.hex(4)}" }
 
 pub fn Device.srv(self) -> Record {
-  Record { name: @instance(), record_type: :srv, ttl: 120, data: port_80 + @host() }
+  Record { name: @instance(), record_type: :srv, ttl: 120, data: @srv_numbers() + @host() }
 }
 
 pub fn Device.txt(self) -> Record {

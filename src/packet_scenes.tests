@@ -1,9 +1,7 @@
 // Scenes that check every byte of the server's packets, from the spec's examples and the owner's
 // cases.
 import server/scenarios
-import ./hex_packets {
-  Device, Record, labels, name, pointer, port_80, query, question, response, service,
-}
+import ./hex_packets { Device, Record, labels, name, pointer, query, question, response, service }
 import ./stage { a, b, send, with_server }
 
 const pump_a = Device { ..a, kind: "pump" }
@@ -106,7 +104,7 @@ test "an app gets everything in one reply, including what a device lacks" with s
         ..b.srv(),
         name: labels("b") + pointer(12),
         ttl: 60,
-        data: port_80 + labels("b") + pointer(23),
+        data: b.srv_numbers() + labels("b") + pointer(23),
       },
       Record { ..b.txt(), name: pointer(34), ttl: 2250 },
       Record { ..b.address_record(), name: pointer(54), ttl: 59 },
@@ -182,5 +180,29 @@ test "every packet of a renamed device has its present label, and its id still r
     expect probe_from(b_3.rival()) == "OK\n"
     expect send("hub", "REMOVE b\n") == "OK M:{b_3.removal_goodbye()}\n"
     expect send("hub", "ADD b pump 10.0.0.6 80\n") == "OK M:{b.probe()}\n"
+  })
+}
+
+test "a pump that's withdrawn and then renamed skips another device's label" with scenarios {
+  with_server(() => {
+    _ = send("hub", "ADD a pump 10.0.0.5 80\n" + "TICK 250\n".repeat(3))
+    withdrawal = pump_a.ptr().with_ttl(0)
+    _ = receive(response([withdrawal]))
+
+    a_2 = Device { label: "a-2", kind: "probe", address: [10, 0, 0, 7], port: 8080 }
+    expect send("hub", "ADD a-2 probe 10.0.0.7 8080\r\n") == "OK M:{a_2.probe()}\n"
+    expect send("hub", "TICK 250\n") == "OK M:{pump_a.announcement()} M:{a_2.probe()}\n"
+
+    // The conflict outranks the withdrawal in the same packet.
+    expect receive(response([withdrawal, pump_a.rival().address_record()]))
+      == "OK M:{pump_a.probe()}\n"
+    expect conflict_with(pump_a)
+      == "OK M:{pump_a.rename_goodbye()} M:{pump_a.renamed("a-3").probe()}\n"
+    expect send("hub", "ADD a-3 pump 10.0.0.8 80\n") == "ERR duplicate\n"
+
+    // This rival's address is the earlier, so it loses.
+    expect probe_from(Device { ..a_2, address: [10, 0, 0, 1] }) == "OK\n"
+    expect send("hub", "STATUS a-2\n") == "OK a-2 probing 250\n"
+    expect send("hub", "REMOVE a-3\n") == "ERR not-found\n"
   })
 }
