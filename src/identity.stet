@@ -26,21 +26,21 @@ pub type Identity {
   claim 1 <= @label.size <= 63
   claim @instance_name == [u8(@label.size)] + @label + tank_tcp_local()
   claim @host_name == [u8(@label.size)] + @label + local()
-  claim is_row(@records[0], 12, tank_tcp_local(), 4500) and @records[0].data == @instance_name
-  claim is_row(@records[1], 33, @instance_name, 120)
-    and @records[1].data.size >= 6
-    and @records[1].data[6..] == @host_name
-  claim is_row(@records[2], 16, @instance_name, 4500) and @records[2].data.size <= 11
-  claim is_row(@records[3], 1, @host_name, 120) and @records[3].data.size == 4
-  claim is_row(@records[4], 47, @instance_name, 120)
-    and @records[4].data == @instance_name + [0x00, 0x05, 0x00, 0x00, 0x80, 0x00, 0x40]
-  claim is_row(@records[5], 47, @host_name, 120)
-    and @records[5].data == @host_name + [0x00, 0x01, 0x40]
+  claim is_row(@ptr(), 12, tank_tcp_local(), 4500) and @ptr().data == @instance_name
+  claim is_row(@srv(), 33, @instance_name, 120)
+    and @srv().data.size >= 6
+    and @srv().data[6..] == @host_name
+  claim is_row(@txt(), 16, @instance_name, 4500) and @txt().data.size <= 11
+  claim is_row(@address(), 1, @host_name, 120) and @address().data.size == 4
+  claim is_row(@instance_nsec(), 47, @instance_name, 120)
+    and @instance_nsec().data == @instance_name + [0x00, 0x05, 0x00, 0x00, 0x80, 0x00, 0x40]
+  claim is_row(@host_nsec(), 47, @host_name, 120)
+    and @host_nsec().data == @host_name + [0x00, 0x01, 0x40]
   claim every record in @records { wire.is_record(record) and wire.record_size(record) <= 200 }
 
   // A negative answer never denies a type of record that the device has at that name.
-  claim every negative in @records[4..] {
-    every own in @records[..4] {
+  claim every negative in @nsecs() {
+    every own in @r1_records() {
       if dns.is_same_name(own.name, negative.name) { lists_type(negative, own.record_type) }
     }
   }
@@ -73,7 +73,10 @@ fn nsec(name: Name, bitmap: [u8]) -> Record {
   Record { name, record_type: dns.type_nsec, ttl: short_ttl, data: name + bitmap }
 }
 
-// R1's four records, without the NSECs.
+// The code picks records out by these three. The claims have their own terms, in rules/identity.
+fn Identity.ptr_record(self) -> read Record { @records[0] }
+
+// R1's four records, which come before the NSECs.
 pub fn Identity.announced_records(self) -> [Record] { @records[..4] }
 
 // Those at the device's own two names. The PTR's name is shared by every device.
@@ -81,7 +84,7 @@ fn Identity.unique_records(self) -> [Record] { @records[1..4] }
 
 pub fn Identity.probe(self) -> Datagram {
   claim result.bytes == @probe_bytes()
-  claim wire.has_probe(result.bytes, @questions(), @records[1..4])
+  claim wire.has_probe(result.bytes, @questions(), @probed_records())
 
   questions = [
     Question { name: @instance_name, record_type: dns.type_any, wants_unicast: true },
@@ -91,7 +94,7 @@ pub fn Identity.probe(self) -> Datagram {
 }
 
 pub fn Identity.announcement(self) -> Datagram {
-  claim result.bytes == wire.response(@records[..4], [])
+  claim result.bytes == wire.response(@r1_records(), [])
 
   outgoing.response(@announced_records())
 }
@@ -106,7 +109,7 @@ pub fn Identity.goodbye(self) -> Datagram {
 pub fn Identity.ptr_goodbye(self) -> Datagram {
   claim result.bytes == @ptr_goodbye_bytes()
 
-  outgoing.response([Record { ..@records[0], ttl: 0 }])
+  outgoing.response([Record { ..@ptr_record(), ttl: 0 }])
 }
 
 // Whether a question selects this record of the device's (R8). An NSEC answers the questions at its
@@ -115,7 +118,7 @@ pub fn Identity.selects(self, asked: Question, record: Record) -> Bool {
   claim if @records.has(record) { result == @is_selected(record, asked) }
 
   // An NSEC denies the type that it's sent in answer to.
-  claim if result and @records[4..].has(record) { not lists_type(record, asked.record_type) }
+  claim if result and @nsecs().has(record) { not lists_type(record, asked.record_type) }
 
   if record.record_type != dns.type_nsec { return asked.selects(record) }
   asked.record_type != dns.type_any
@@ -197,5 +200,5 @@ pub fn Identity.conflicts_with(self, record: Record, is_live: Bool) -> Bool {
 
 // Whether a record in a response withdraws this PTR, which any host with the same label shares.
 pub fn Identity.is_goodbye(self, record: Record) -> Bool {
-  record.ttl == 0 and @records[0].matches(record)
+  record.ttl == 0 and @ptr_record().matches(record)
 }

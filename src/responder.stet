@@ -125,7 +125,7 @@ fn Responder.hear_response(edit self, records: [Record]) -> List<Transmission> {
   // No response leaves a working device off apps' lists for more than 250 ms.
   claim every device in @devices {
     if device.is_withdrawn_by(records) {
-      device.packets_due(250) == [wire.response(device.identity.records[..4], [])]
+      device.packets_due(250) == [wire.response(device.identity.r1_records(), [])]
     }
   }
 

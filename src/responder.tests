@@ -483,7 +483,7 @@ test "a goodbye does nothing in a query, to another record or to a probing devic
   var responder = with_settled(["a"])
   _ = responder.add(pump("probing"))
   before = copy responder
-  others = identity_of("a").records[1..] + [ptr_of("probing"), ptr_of("b")]
+  others = details_of("a") + [instance_nsec_of("a"), ptr_of("probing"), ptr_of("b")]
   expect responder.hear(others.map(record => withdrawn(record))).is_empty()
   expect responder.hear([Record { ..ptr_of("a"), ttl: 1 }]).is_empty()
   expect responder.ask([], [withdrawn(ptr_of("a"))], [withdrawn(ptr_of("a"))]).is_empty()

@@ -6,10 +6,10 @@ proof fn listing_is_full(own: Device, query: Query) {
 
   reply = own.reply_to(query)
   records = own.identity.records
-  ptr = records[0]
+  ptr = own.identity.ptr()
   prove every answer in records { not own.identity.brought_by(answer).has(ptr) }
   prove not own.adds_by_multicast(ptr, query) and not own.adds_by_unicast(ptr, query)
-  prove every record in records[1..4] { own.identity.brought_by(ptr).has(record) }
+  prove every record in own.identity.probed_records() { own.identity.brought_by(ptr).has(record) }
   prove reply.multicast.records().has(ptr) == own.multicast_answers(query).has(ptr)
   prove reply.unicast.records().has(ptr) == own.unicast_answers(query).has(ptr)
   prove every record in records {

@@ -2,34 +2,33 @@
 part of identity
 
 proof fn probe_reads_back(own: Identity) {
-  claim incoming.parse(own.probe().bytes) is :query(query) and query.authority == own.records[1..4]
+  claim incoming.parse(own.probe().bytes) is :query(query)
+    and query.authority == own.probed_records()
 }
 
 proof fn one_set_is_earlier(a: Identity, b: Identity) {
   require a.label == b.label
   claim if a.records == b.records {
-    not a.loses_to(b.records[1..4]) and not b.loses_to(a.records[1..4])
+    not a.loses_to(b.probed_records()) and not b.loses_to(a.probed_records())
   } else {
-    a.loses_to(b.records[1..4]) != b.loses_to(a.records[1..4])
+    a.loses_to(b.probed_records()) != b.loses_to(a.probed_records())
   }
 
   own_claims(a)
   own_claims(b)
-  tie_break.one_is_earlier([(1, a.records[3].data)], [(1, b.records[3].data)], 0)
+  tie_break.one_is_earlier([(1, a.address().data)], [(1, b.address().data)], 0)
   tie_break.one_is_earlier(service_claims(a), service_claims(b), 0)
 }
 
-spec fn service_claims(own: Identity) -> [Entry] {
-  [(16, own.records[2].data), (33, own.records[1].data)]
-}
+spec fn service_claims(own: Identity) -> [Entry] { [(16, own.txt().data), (33, own.srv().data)] }
 
 // A probe has the same claims on both names as its sender's R1 records have.
 proof fn own_claims(own: Identity) {
-  claim claims_on(own.host_name, own.records[1..4]) == claims_on(own.host_name, own.records[..4])
-  claim claims_on(own.instance_name, own.records[1..4])
-    == claims_on(own.instance_name, own.records[..4])
-  claim claims_on(own.host_name, own.records[..4]).sorted() == [(1, own.records[3].data)]
-  claim claims_on(own.instance_name, own.records[..4]).sorted() == service_claims(own)
+  claim claims_on(own.host_name, own.probed_records()) == claims_on(own.host_name, own.r1_records())
+  claim claims_on(own.instance_name, own.probed_records())
+    == claims_on(own.instance_name, own.r1_records())
+  claim claims_on(own.host_name, own.r1_records()).sorted() == [(1, own.address().data)]
+  claim claims_on(own.instance_name, own.r1_records()).sorted() == service_claims(own)
 }
 
 pub proof fn records_differ(own: Identity, record: Record) {

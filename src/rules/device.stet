@@ -14,7 +14,7 @@ pub spec fn Device.has_ever_probed(self) -> Bool {
 }
 
 // Whether apps may list the device under its present label, since it has multicast that PTR.
-pub spec fn Device.is_listed(self) -> Bool { @history.has_multicast(@identity.records[0]) }
+pub spec fn Device.is_listed(self) -> Bool { @history.has_multicast(@identity.ptr()) }
 
 // Whether the device has all three probes ahead of it, the first in `wait_ms`.
 pub spec fn Device.is_restarted(self, wait_ms: Int) -> Bool {
@@ -31,7 +31,7 @@ pub spec fn Device.packets_due(self, elapsed: Int) -> [List<u8>] {
   if @history.probes.size < 3 {
     [@identity.probe_bytes()]
   } else {
-    [wire.response(@identity.records[..4], [])]
+    [wire.response(@identity.r1_records(), [])]
   }
 }
 
@@ -46,7 +46,7 @@ pub spec fn Device.is_after_step(self, was: Device, elapsed: Int) -> Bool {
         and @pending?.wait_ms == 250
     } else {
       @is_live()
-        and @history == so_far.after_announcement(was.identity.records[..4])
+        and @history == so_far.after_announcement(was.identity.r1_records())
         and @pending?.wait_ms == if was.is_live() { none } else { 1000 }
     }
 }
@@ -144,8 +144,8 @@ spec fn Device.asks_unicast(self, query: Query, record: Record) -> Bool {
 // multicast.
 pub spec fn Device.lists_in_full(self, reply: Reply, query: Query) -> Bool {
   opaque
-  ptr = @identity.records[0]
-  every record in @identity.records[1..4] {
+  ptr = @identity.ptr()
+  every record in @identity.probed_records() {
     suppression.is_known(record, query.known_answers)
       or reply.records().has(record)
       or not reply.records().has(ptr)
@@ -172,7 +172,7 @@ pub spec fn Device.is_after_query(self, was: Device, query: Query) -> Bool {
 // Whether these records of a response take the device off apps' lists while it's live.
 pub spec fn Device.is_withdrawn_by(self, records: [Record]) -> Bool {
   @is_live() and any record in records {
-    record.ttl == 0 and dns.is_same_record(@identity.records[0], record)
+    record.ttl == 0 and dns.is_same_record(@identity.ptr(), record)
   }
 }
 

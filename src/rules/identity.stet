@@ -5,6 +5,18 @@ spec fn local() -> [u8] { [5] + "local" + [0] }
 
 spec fn tank_tcp_local() -> [u8] { [5] + "_tank" + [4] + "_tcp" + local() }
 
+// The records, in the order of R1's and R17's tables.
+pub spec fn Identity.ptr(self) -> Record { @records[0] }
+spec fn Identity.srv(self) -> Record { @records[1] }
+spec fn Identity.txt(self) -> Record { @records[2] }
+spec fn Identity.address(self) -> Record { @records[3] }
+spec fn Identity.instance_nsec(self) -> Record { @records[4] }
+spec fn Identity.host_nsec(self) -> Record { @records[5] }
+
+pub spec fn Identity.r1_records(self) -> [Record] { [@ptr(), @srv(), @txt(), @address()] }
+pub spec fn Identity.probed_records(self) -> [Record] { [@srv(), @txt(), @address()] }
+spec fn Identity.nsecs(self) -> [Record] { [@instance_nsec(), @host_nsec()] }
+
 // A row of R1's or R17's table, apart from its data.
 spec fn is_row(record: Record, record_type: u16, name: [u8], ttl: u32) -> Bool {
   record.record_type == record_type and record.name == name and record.ttl == ttl
@@ -12,10 +24,10 @@ spec fn is_row(record: Record, record_type: u16, name: [u8], ttl: u32) -> Bool {
 
 // Whether the records give this equipment's port, kind and address.
 pub spec fn Identity.describes(self, equipment: Equipment) -> Bool {
-  @records[1].data[..6] == [0, 0, 0, 0] + big_endian_bytes(equipment.port, 2)
-    and @records[2].data
+  @srv().data[..6] == [0, 0, 0, 0] + big_endian_bytes(equipment.port, 2)
+    and @txt().data
       == if equipment.kind is :probe { [10] + "kind=probe" } else { [9] + "kind=pump" }
-    and @records[3].data == equipment.address[..]
+    and @address().data == equipment.address[..]
 }
 
 // Whether an app finds this type in an NSEC's bitmap, which follows the name (RFC 4034, 4.1.2). The
@@ -37,25 +49,25 @@ pub spec fn Identity.questions(self) -> [Question] {
 
 pub spec fn Identity.probe_bytes(self) -> [u8] {
   opaque
-  wire.probe(@questions(), @records[1..4])
+  wire.probe(@questions(), @probed_records())
 }
 
 pub spec fn Identity.goodbye_bytes(self) -> [u8] {
   opaque
-  wire.response(@records[..4].map(record => Record { ..record, ttl: 0 }), [])
+  wire.response(@r1_records().map(record => Record { ..record, ttl: 0 }), [])
 }
 
 pub spec fn Identity.ptr_goodbye_bytes(self) -> [u8] {
   opaque
-  wire.response([Record { ..@records[0], ttl: 0 }], [])
+  wire.response([Record { ..@ptr(), ttl: 0 }], [])
 }
 
 // A question at an NSEC's name selects it, unless its type is 255 or an R1 record's there (R8).
 pub spec fn Identity.is_selected(self, record: Record, asked: Question) -> Bool {
   opaque
-  if record == @records[4] {
+  if record == @instance_nsec() {
     dns.is_same_name(asked.name, @instance_name) and asked.record_type is not 255 | 33 | 16
-  } else if record == @records[5] {
+  } else if record == @host_nsec() {
     dns.is_same_name(asked.name, @host_name) and asked.record_type is not 255 | 1
   } else {
     dns.is_asked_for(record, asked)
@@ -65,10 +77,9 @@ pub spec fn Identity.is_selected(self, record: Record, asked: Question) -> Bool 
 // R18's table.
 pub spec fn Identity.brought_by(self, answer: Record) -> [Record] {
   opaque
-  [ptr, srv, txt, address, _, host_nsec] = @records
-  if answer == ptr { return [srv, txt, address, host_nsec] }
-  if answer == srv { return [address, host_nsec] }
-  if answer == address { [host_nsec] } else { [] }
+  if answer == @ptr() { return [@srv(), @txt(), @address(), @host_nsec()] }
+  if answer == @srv() { return [@address(), @host_nsec()] }
+  if answer == @address() { [@host_nsec()] } else { [] }
 }
 
 // The host name decides, and the instance name only if the rival ties there or is silent (R12).
@@ -83,12 +94,12 @@ pub spec fn Identity.loses_to(self, rival_records: [Record]) -> Bool {
 
 spec fn Identity.is_contested_at(self, name: [u8], rival_records: [Record]) -> Bool {
   theirs = claims_on(name, rival_records)
-  not theirs.is_empty() and claims_on(name, @records[..4]).sorted() != theirs.sorted()
+  not theirs.is_empty() and claims_on(name, @r1_records()).sorted() != theirs.sorted()
 }
 
 spec fn Identity.loses_at(self, name: [u8], rival_records: [Record]) -> Bool {
   tie_break.is_earlier_list(
-    claims_on(name, @records[..4]).sorted(),
+    claims_on(name, @r1_records()).sorted(),
     claims_on(name, rival_records).sorted(),
   )
 }
