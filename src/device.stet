@@ -16,7 +16,7 @@ import ./wire
 const probe_gap_ms = 250
 const announcement_gap_ms = 1000
 const lost_tie_break_wait_ms = 1000
-const goodbye_wait_ms = 250
+const withdrawal_wait_ms = 250
 
 // From this many conflicts on, a device waits before it probes again (R14).
 const many_conflicts = 15
@@ -30,7 +30,8 @@ const never_multicast: [Int; 6] = [repeat_gap_ms; 6]
 // How far one TICK moves the clock, in milliseconds.
 pub type Elapsed = Int where 0 <= it <= 86_400_000
 
-type Step = first_probe | second_probe | third_probe | first_announcement | second_announcement
+// R2's five steps. Each withdrawal can repeat the last (R19).
+type Step = first_probe | second_probe | third_probe | first_announcement | later_announcement
 data Pending { step: Step, wait_ms: Int }
 
 pub type Device {
@@ -144,7 +145,7 @@ pub fn Device.new(equipment: Equipment) -> Device {
 
 pub fn Device.is_live(self) -> Bool {
   pending = @pending else return true
-  pending.step is :second_announcement
+  pending.step is :later_announcement
 }
 
 pub fn Device.status(self) -> Status {
@@ -177,7 +178,7 @@ pub fn Device.run_due_step(edit self) -> Datagram? {
       @history = proof_only(@history.after_probe(packet.bytes))
       packet
     }
-    :first_announcement | :second_announcement => {
+    :first_announcement | :later_announcement => {
       @is_announced = true
       for at in 0..@identity.announced_records().size { @multicast_ages_ms[at] = 0 }
       @history = proof_only(@history.after_announcement(@identity.announced_records()))
@@ -187,11 +188,11 @@ pub fn Device.run_due_step(edit self) -> Datagram? {
 }
 
 table pending_after(step: Step) -> Pending? {
-  :first_probe         => Pending { step: :second_probe, wait_ms: probe_gap_ms }
-  :second_probe        => Pending { step: :third_probe, wait_ms: probe_gap_ms }
-  :third_probe         => Pending { step: :first_announcement, wait_ms: probe_gap_ms }
-  :first_announcement  => Pending { step: :second_announcement, wait_ms: announcement_gap_ms }
-  :second_announcement => none
+  :first_probe        => Pending { step: :second_probe, wait_ms: probe_gap_ms }
+  :second_probe       => Pending { step: :third_probe, wait_ms: probe_gap_ms }
+  :third_probe        => Pending { step: :first_announcement, wait_ms: probe_gap_ms }
+  :first_announcement => Pending { step: :later_announcement, wait_ms: announcement_gap_ms }
+  :later_announcement => none
 }
 
 // Returns the records that this device sends in reply to a query (R8 to R10, R18).
@@ -326,13 +327,13 @@ pub fn Device.hear_rival(edit self, authority: [Record]) {
   if not @is_live() and @identity.contest(authority) is :lose { @restart(lost_tie_break_wait_ms) }
 }
 
-// Makes an announcement due if another host has said goodbye to this live device's PTR (R19).
-pub fn Device.hear_goodbyes(edit self, records: [Record]) {
-  claim @is_after_goodbyes(old self, records)
+// Makes an announcement due if another host has withdrawn this live device's PTR (R19).
+pub fn Device.hear_withdrawals(edit self, records: [Record]) {
+  claim @is_after_withdrawals(old self, records)
 
-  if not @is_live() or not records.any(record => @identity.is_goodbye(record)) { return }
-  wait_ms = min(@pending?.wait_ms else goodbye_wait_ms, goodbye_wait_ms)
-  @pending = Pending { step: :second_announcement, wait_ms }
+  if not @is_live() or not records.any(record => @identity.is_withdrawal(record)) { return }
+  wait_ms = min(@pending?.wait_ms else withdrawal_wait_ms, withdrawal_wait_ms)
+  @pending = Pending { step: :later_announcement, wait_ms }
 }
 
 pub fn Device.has_conflict(self, records: [Record]) -> Bool {
@@ -346,14 +347,14 @@ pub fn Device.has_conflict(self, records: [Record]) -> Bool {
 pub fn Device.resolve_conflict(edit self, labels_in_use: [Text]) -> Datagram? {
   claim @is_after_conflict(old self, labels_in_use) and @is_restarted(@conflict_wait_ms())
   claim (old self).is_live() or not labels_in_use.has(@identity.label)
-  claim (old self).goodbyes_on_conflict()
+  claim (old self).rename_goodbye_on_conflict()
     == if result is some(packet) { [packet.bytes] } else { [] }
 
   // It says goodbye only to a label that it has probed for three times.
   claim result is none or (old self).has_ever_probed()
 
   is_renamed = not @is_live()
-  goodbye = if is_renamed and @is_announced { @identity.ptr_goodbye() } else { none }
+  goodbye = if is_renamed and @is_announced { @identity.rename_goodbye() } else { none }
   @conflict_count = one_more_conflict(@conflict_count)
   @restart(if @conflict_count >= many_conflicts { many_conflicts_wait_ms } else { 0 })
   if is_renamed {

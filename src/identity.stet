@@ -1,4 +1,7 @@
 // The names and records that a device has under one label (R1, R17), and their packets.
+//
+// A goodbye is a packet of ours, for a removal or a rename. When another host sends our PTR with
+// TTL 0, that's a withdrawal.
 part rules/identity, proofs/identity
 
 import ./dns { Name, Question, Record }
@@ -99,15 +102,16 @@ pub fn Identity.announcement(self) -> Datagram {
   outgoing.response(@announced_records())
 }
 
-pub fn Identity.goodbye(self) -> Datagram {
-  claim result.bytes == @goodbye_bytes()
+// The goodbye of a device that's removed (R15).
+pub fn Identity.removal_goodbye(self) -> Datagram {
+  claim result.bytes == @removal_goodbye_bytes()
 
   outgoing.response(@announced_records().map(record => Record { ..record, ttl: 0 }))
 }
 
 // The goodbye to a label that's lost. The other records' names are now the rival's (R20).
-pub fn Identity.ptr_goodbye(self) -> Datagram {
-  claim result.bytes == @ptr_goodbye_bytes()
+pub fn Identity.rename_goodbye(self) -> Datagram {
+  claim result.bytes == @rename_goodbye_bytes()
 
   outgoing.response([Record { ..@ptr_record(), ttl: 0 }])
 }
@@ -198,7 +202,8 @@ pub fn Identity.conflicts_with(self, record: Record, is_live: Bool) -> Bool {
     and not @records.any(own => own.matches(record))
 }
 
-// Whether a record in a response withdraws this PTR, which any host with the same label shares.
-pub fn Identity.is_goodbye(self, record: Record) -> Bool {
+// Whether a record in a response withdraws this PTR, which any host with the same label shares
+// (R19).
+pub fn Identity.is_withdrawal(self, record: Record) -> Bool {
   record.ttl == 0 and @ptr_record().matches(record)
 }

@@ -144,7 +144,7 @@ pub fn Model.receive(edit self, packet: [u8]) -> Text {
     records = of_class(message.answers + message.authority + message.additional, [1])
     reply += @conflicts(records)
     for edit device in @devices {
-      if device.is_live() { device.hear_goodbyes(records, @clock) }
+      if device.is_live() { device.hear_withdrawals(records, @clock) }
     }
   } else if (message.flags & 0xf80f) == 0 {
     authority = of_class(message.authority, [1])
@@ -279,7 +279,7 @@ fn Device.conflicts_with(self, record: Entry) -> Bool {
     or @records().any(own => own.kind == record.kind and same_name(own.name, record.name))
 }
 
-fn Device.hear_goodbyes(edit self, records: [Entry], clock: Int) {
+fn Device.hear_withdrawals(edit self, records: [Entry], clock: Int) {
   if not records.any(record => record.ttl == 0 and same_record(record, @records()[0])) { return }
   if @step == 6 or @due > clock + 250 { @due = clock + 250 }
   @step = 5

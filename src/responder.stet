@@ -74,7 +74,7 @@ pub fn Responder.remove(edit self, id: Id) -> List<Transmission> fails Refusal {
         and (result.is_empty() or device.has_ever_probed())
         and result.is_empty() == device.history.multicasts.is_empty()
         and if device.is_live() or device.is_listed() {
-          result is [:multicast(packet)] and packet.bytes == device.identity.goodbye_bytes()
+          result is [:multicast(packet)] and packet.bytes == device.identity.removal_goodbye_bytes()
         } else {
           result.is_empty()
         }
@@ -82,7 +82,7 @@ pub fn Responder.remove(edit self, id: Id) -> List<Transmission> fails Refusal {
   }
 
   device = @devices.remove(@position_of(id))
-  if device.is_announced { [:multicast(device.identity.goodbye())] } else { [] }
+  if device.is_announced { [:multicast(device.identity.removal_goodbye())] } else { [] }
 }
 
 // Only a response can make a step due, so only that has to run them.
@@ -132,12 +132,12 @@ fn Responder.hear_response(edit self, records: [Record]) -> List<Transmission> {
   // Nor does one leave them listing a label that its device has lost.
   claim every i, was in old @devices {
     if was.is_listed() and @devices[i].identity.label != was.identity.label {
-      any packet in result { packet.bytes() == was.identity.ptr_goodbye_bytes() }
+      any packet in result { packet.bytes() == was.identity.rename_goodbye_bytes() }
     }
   }
 
-  lost_labels = resolve_conflicts(edit @devices, records)
-  for edit device in @devices { device.hear_goodbyes(records) }  // None with a conflict is live.
+  goodbyes = resolve_conflicts(edit @devices, records)
+  for edit device in @devices { device.hear_withdrawals(records) }  // None with a conflict is live.
   spec resolved = @devices
   probes = run_due_steps(edit @devices)
   prove every i in 0..resolved.size {
@@ -152,13 +152,13 @@ fn Responder.hear_response(edit self, records: [Record]) -> List<Transmission> {
   )
   prove every i, was in old @devices {
     if was.is_listed() and @devices[i].identity.label != was.identity.label {
-      any packet in lost_labels { packet.bytes() == was.identity.ptr_goodbye_bytes() }
+      any packet in goodbyes { packet.bytes() == was.identity.rename_goodbye_bytes() }
     }
   } by {
-    goodbye_is_sent(old @devices, records, lost_labels, i)
+    rename_goodbye_is_sent(old @devices, records, goodbyes, i)
   }
 
-  lost_labels + probes
+  goodbyes + probes
 }
 
 pub fn Responder.tick(edit self, elapsed: Elapsed) -> List<Transmission> {
@@ -220,19 +220,20 @@ fn answer(edit devices: List<Device>, query: Query) -> List<Transmission> {
   outgoing.answers_to_send(multicast, unicast)
 }
 
-// Returns the goodbyes. A label that one device gives up here is free for the devices after it.
+// Returns the renamed devices' goodbyes. A label that one device gives up here is free for the
+// devices after it.
 fn resolve_conflicts(edit devices: List<Device>, records: [Record]) -> List<Transmission> {
   proved require devices.all_distinct(device => device.identity.label)
   claim devices.all_distinct(device => device.identity.label)
   claim devices.size == old devices.size
   claim are_resolved(old devices, devices, records, devices.size)
-  claim outgoing.are_multicasts(result, goodbyes(old devices, records))
+  claim outgoing.are_multicasts(result, rename_goodbyes(old devices, records))
 
   var sent = List<Transmission>()
   for at in 0..devices.size {
     invariant devices.all_distinct(device => device.identity.label)
     invariant are_resolved(old devices, devices, records, at)
-    invariant outgoing.are_multicasts(sent, goodbyes((old devices)[..at], records))
+    invariant outgoing.are_multicasts(sent, rename_goodbyes((old devices)[..at], records))
 
     if devices[at].has_conflict(records) {
       labels_in_use = labels_of(devices)

@@ -38,8 +38,8 @@ fn unicast(answers: [Record], additional: [Record] = []) -> Transmission {
 
 fn probe_of(id: Id) -> Transmission { :multicast(identity_of(id).probe()) }
 fn announcement_of(id: Id) -> Transmission { :multicast(identity_of(id).announcement()) }
-fn goodbye_of(id: Id) -> Transmission { :multicast(identity_of(id).goodbye()) }
-fn ptr_goodbye_of(id: Id) -> Transmission { multicast([withdrawn(ptr_of(id))]) }
+fn removal_goodbye_of(id: Id) -> Transmission { :multicast(identity_of(id).removal_goodbye()) }
+fn rename_goodbye_of(id: Id) -> Transmission { multicast([withdrawn(ptr_of(id))]) }
 
 fn question(name: Str, record_type: u16 = 255, wants_unicast: Bool = false) -> Question {
   Question { name: dns.name_of(name), record_type, wants_unicast }
@@ -329,19 +329,19 @@ test "a conflict restarts a live device, and renames a probing one" {
   expect responder.hear(two_conflicts) == [probe_of("a")]
   expect responder.ask([question("a.local", wants_unicast: true)]).is_empty()
   expect responder.hear(two_conflicts + [rival_address("a-2")])
-    == [ptr_goodbye_of("a"), probe_of("a-2")]
+    == [rename_goodbye_of("a"), probe_of("a-2")]
   expect responder.status("a") == probing("a-2", 250)
   expect responder.status("a-2") fails :not_found
   expect responder.remove("a").is_empty()
 }
 
-test "goodbyes, our own records and other devices' PTRs don't conflict" {
+test "records with TTL 0, our own records and other devices' PTRs don't conflict" {
   var responder = with_settled(["a"])
   if each(false, true) { _ = responder.hear([rival_address("a")]) }
   before = responder.status("a")
   own_in_capitals = Record { ..srv_of("a"), data: srv_of("a").data.upper_ascii() }
-  goodbye = Record { ..rival_address("a"), ttl: 0 }
-  expect responder.hear([goodbye, address_of("a"), own_in_capitals, ptr_of("b")]).is_empty()
+  expired = withdrawn(rival_address("a"))
+  expect responder.hear([expired, address_of("a"), own_in_capitals, ptr_of("b")]).is_empty()
   expect responder.status("a") == before
 }
 
@@ -350,7 +350,7 @@ test "a record of another type conflicts only while the device is probing" {
   var responder = with_settled(["a"])
   expect responder.hear([text_at_host]).is_empty()
   _ = responder.hear([rival_address("a")])
-  expect responder.hear([text_at_host]) == [ptr_goodbye_of("a"), probe_of("a-2")]
+  expect responder.hear([text_at_host]) == [rename_goodbye_of("a"), probe_of("a-2")]
 }
 
 test "an NSEC conflicts only with a probing device, and only if it isn't that device's own" {
@@ -359,7 +359,7 @@ test "an NSEC conflicts only with a probing device, and only if it isn't that de
   expect responder.hear([nsec, in_capitals(nsec)]).is_empty()
   expect responder.hear([rival_address("a")]) == [probe_of("a")]
   expect responder.hear([nsec, Record { ..nsec, name: nsec.name.upper_ascii() }]).is_empty()
-  expect responder.hear([in_capitals(nsec)]) == [ptr_goodbye_of("a"), probe_of("a-2")]
+  expect responder.hear([in_capitals(nsec)]) == [rename_goodbye_of("a"), probe_of("a-2")]
 }
 
 test "a rename skips labels in use, and takes one that an earlier device just gave up" {
@@ -403,7 +403,7 @@ test "a lost tie-break replaces the wait of five seconds with one of a second" {
 
 test "REMOVE frees the id, and a live device says goodbye but a new one doesn't" {
   var responder = with_live(["a", "b"])
-  expect responder.remove("a") == [goodbye_of("a")]
+  expect responder.remove("a") == [removal_goodbye_of("a")]
   expect responder.remove("a") fails :not_found
   expect responder.add(pump("a")) == [probe_of("a")]
   expect responder.tick(1000) == [announcement_of("b"), probe_of("a")]
@@ -421,7 +421,7 @@ test "a device that was announced once or twice says goodbye after any of its ne
   }
 
   expect responder.status("a") == probing("a", if has_lost_tie_break { 1000 } else { 250 })
-  expect responder.remove("a") == [goodbye_of("a")]
+  expect responder.remove("a") == [removal_goodbye_of("a")]
   expect responder.tick(1000).is_empty()
 
   // The next device with that id is new.
@@ -440,10 +440,10 @@ test "a device that was never announced leaves without a packet, however far it 
 test "REMOVE of a renamed device says goodbye only to its new label, once that has been announced" {
   var responder = with_settled(["a"])
   expect responder.hear([rival_address("a")]) == [probe_of("a")]
-  expect responder.hear([rival_address("a")]) == [ptr_goodbye_of("a"), probe_of("a-2")]
+  expect responder.hear([rival_address("a")]) == [rename_goodbye_of("a"), probe_of("a-2")]
   ticks = each(0..=3)
   for _ in 0..ticks { _ = responder.tick(250) }
-  expect responder.remove("a") == if ticks == 3 { [goodbye_of("a-2")] } else { [] }
+  expect responder.remove("a") == if ticks == 3 { [removal_goodbye_of("a-2")] } else { [] }
 }
 
 test "the goodbyes to lost labels come in order of addition, before any probe" {
@@ -451,7 +451,7 @@ test "the goodbyes to lost labels come in order of addition, before any probe" {
   _ = responder.add(pump("new"))
   _ = responder.hear([rival_address("a"), rival_address("z")])
   expect responder.hear(["new", "live", "a", "z"].map(label => rival_address(Id(label))))
-    == [ptr_goodbye_of("z"), ptr_goodbye_of("a")]
+    == [rename_goodbye_of("z"), rename_goodbye_of("a")]
       + ["z-2", "a-2", "live", "new-2"].map(label => probe_of(Id(label)))
 
   // Its next label hasn't been announced.
@@ -460,7 +460,7 @@ test "the goodbyes to lost labels come in order of addition, before any probe" {
 
 // Another host's withdrawal of a device's PTR (R19).
 
-test "a goodbye to a live device's PTR makes step 5 due in 250 ms, unless it's due sooner" {
+test "a withdrawal of a live device's PTR makes step 5 due in 250 ms, unless it's due sooner" {
   (elapsed, wait_ms) = each((0, 250), (749, 250), (750, 250), (751, 249), (999, 1), (1000, 250))
   var responder = with_live(["a"])
   _ = responder.tick(Elapsed(elapsed))
@@ -471,7 +471,7 @@ test "a goodbye to a live device's PTR makes step 5 due in 250 ms, unless it's d
   expect responder.status("a") == live("a", none)
 }
 
-test "a flood of goodbyes gets a device announced every 250 ms, no sooner and no later" {
+test "a flood of withdrawals gets a device announced every 250 ms, no sooner and no later" {
   var responder = with_settled(["a", "b"])
   for ms in 1..=1000 {
     expect responder.hear([withdrawn(ptr_of("b"))]).is_empty()
@@ -479,7 +479,7 @@ test "a flood of goodbyes gets a device announced every 250 ms, no sooner and no
   }
 }
 
-test "a goodbye does nothing in a query, to another record or to a probing device" {
+test "TTL 0 does nothing in a query, in another record or to a probing device" {
   var responder = with_settled(["a"])
   _ = responder.add(pump("probing"))
   before = copy responder
@@ -490,7 +490,7 @@ test "a goodbye does nothing in a query, to another record or to a probing devic
   expect responder == before
 }
 
-test "a packet with a goodbye and a conflict only restarts the device" {
+test "a packet with a withdrawal and a conflict only restarts the device" {
   var responder = with_settled(["a"])
   records = [withdrawn(ptr_of("a")), rival_address("a")]
   expect responder.hear(if each(false, true) { records.reversed() } else { records })

@@ -36,16 +36,22 @@ proof fn copies_add_up(earlier: [Device], last: Device, query: Query, record: Re
     == unicast_bundles(earlier, query) + unless_empty(reply.unicast)
 }
 
-proof fn goodbye_is_sent(devices: [Device], records: [Record], sent: [Transmission], at: Int) {
-  require 0 <= at < devices.size, outgoing.are_multicasts(sent, goodbyes(devices, records))
-  claim if goodbye(devices[at], records) is [bytes] {
+proof fn rename_goodbye_is_sent(
+  devices: [Device],
+  records: [Record],
+  sent: [Transmission],
+  at: Int,
+) {
+  require 0 <= at < devices.size, outgoing.are_multicasts(sent, rename_goodbyes(devices, records))
+  claim if rename_goodbye_for(devices[at], records) is [bytes] {
     any packet in sent { packet.bytes() == bytes }
   }
 
-  if goodbye(devices[at], records) is [bytes] {
-    earlier = goodbyes(devices[..at], records)
+  if rename_goodbye_for(devices[at], records) is [bytes] {
+    earlier = rename_goodbyes(devices[..at], records)
     prove devices == devices[..at] + [devices[at]] + devices[at + 1..]
-    prove goodbyes(devices, records) == earlier + [bytes] + goodbyes(devices[at + 1..], records)
+    prove rename_goodbyes(devices, records)
+      == earlier + [bytes] + rename_goodbyes(devices[at + 1..], records)
     prove sent[earlier.size].bytes() == bytes
   }
 }

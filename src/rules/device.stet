@@ -178,7 +178,7 @@ pub spec fn Device.is_withdrawn_by(self, records: [Record]) -> Bool {
 
 // A device that's withdrawn has step 5 due in 250 ms, or sooner if it already was. Nothing else
 // changes (R19).
-pub spec fn Device.is_after_goodbyes(self, was: Device, records: [Record]) -> Bool {
+pub spec fn Device.is_after_withdrawals(self, was: Device, records: [Record]) -> Bool {
   if not was.is_withdrawn_by(records) { return identical(self, was) }
   identical(self, Device { ..was, pending: @pending })
     and @is_live()
@@ -203,8 +203,8 @@ pub spec fn Device.is_after_conflict(self, was: Device, labels_in_use: [Text]) -
 }
 
 // A conflict renames a probing device, which says goodbye to its label if apps may list it (R20).
-pub spec fn Device.goodbyes_on_conflict(self) -> [List<u8>] {
-  if @is_listed() and not @is_live() { [@identity.ptr_goodbye_bytes()] } else { [] }
+pub spec fn Device.rename_goodbye_on_conflict(self) -> [List<u8>] {
+  if @is_listed() and not @is_live() { [@identity.rename_goodbye_bytes()] } else { [] }
 }
 
 pub spec fn Device.has_counted_no_conflict(self) -> Bool { @conflict_count == 0 }

@@ -52,12 +52,12 @@ pub spec fn Identity.probe_bytes(self) -> [u8] {
   wire.probe(@questions(), @probed_records())
 }
 
-pub spec fn Identity.goodbye_bytes(self) -> [u8] {
+pub spec fn Identity.removal_goodbye_bytes(self) -> [u8] {
   opaque
   wire.response(@r1_records().map(record => Record { ..record, ttl: 0 }), [])
 }
 
-pub spec fn Identity.ptr_goodbye_bytes(self) -> [u8] {
+pub spec fn Identity.rename_goodbye_bytes(self) -> [u8] {
   opaque
   wire.response([Record { ..@ptr(), ttl: 0 }], [])
 }

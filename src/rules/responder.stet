@@ -17,7 +17,7 @@ spec fn Responder.is_after_response(
   opaque
   outgoing.are_multicasts(
     sent,
-    goodbyes(was.devices, records) + new_probes(was.devices, @devices, records),
+    rename_goodbyes(was.devices, records) + new_probes(was.devices, @devices, records),
   )
     and @devices.size == was.devices.size
     and every i, device in @devices {
@@ -25,7 +25,7 @@ spec fn Responder.is_after_response(
         device.is_after_conflict(was.devices[i], labels_at_turn(was.devices, @devices, i))
           and device.is_probing_again()
       } else {
-        device.is_after_goodbyes(was.devices[i], records)
+        device.is_after_withdrawals(was.devices[i], records)
       }
     }
 }
@@ -53,12 +53,12 @@ spec fn copies_sent(record: Record, devices: [Device], query: Query) -> Int {
 }
 
 // The goodbyes to the announced labels that these records cost the devices (R20).
-spec fn goodbyes(devices: [Device], records: [Record]) -> [List<u8>] {
-  devices.flat_map(device => goodbye(device, records))
+spec fn rename_goodbyes(devices: [Device], records: [Record]) -> [List<u8>] {
+  devices.flat_map(device => rename_goodbye_for(device, records))
 }
 
-spec fn goodbye(device: Device, records: [Record]) -> [List<u8>] {
-  if device.is_in_conflict(records) { device.goodbyes_on_conflict() } else { [] }
+spec fn rename_goodbye_for(device: Device, records: [Record]) -> [List<u8>] {
+  if device.is_in_conflict(records) { device.rename_goodbye_on_conflict() } else { [] }
 }
 
 // The first probes of the devices that these records restart, if they don't have to wait.
