@@ -111,7 +111,7 @@ fn Responder.hear_query(edit self, query: Query) -> List<Transmission> {
     no_record_twice(old @devices, query, record)
   }
 
-  sent = answer(edit @devices, query)
+  sent = gather_answers(edit @devices, query)
   for edit device in @devices { device.hear_rival(query.authority) }
 
   // A live device only answers, and a probing one only hears its rivals.
@@ -198,8 +198,8 @@ fn Responder.position_of(self, id: Id) -> Size fails Refusal {
   @devices.find_where(device => device.equipment.id == id) else fail Refusal.not_found
 }
 
-fn answer(edit devices: List<Device>, query: Query) -> List<Transmission> {
-  claim are_answers(result, old devices, query)
+fn gather_answers(edit devices: List<Device>, query: Query) -> List<Transmission> {
+  claim is_reply_to_query(result, old devices, query)
   claim devices.size == old devices.size
   claim every i, was in old devices {
     if was.is_live() { devices[i].is_after_answers(was, query) } else { identical(devices[i], was) }

@@ -3,7 +3,7 @@ part of responder
 
 spec fn Responder.is_after_query(self, was: Responder, query: Query, sent: [Transmission]) -> Bool {
   opaque
-  are_answers(sent, was.devices, query)
+  is_reply_to_query(sent, was.devices, query)
     and @devices.size == was.devices.size
     and every i, device in @devices { device.is_after_query(was.devices[i], query) }
 }
@@ -30,7 +30,7 @@ spec fn Responder.is_after_response(
     }
 }
 
-spec fn are_answers(sent: [Transmission], devices: [Device], query: Query) -> Bool {
+spec fn is_reply_to_query(sent: [Transmission], devices: [Device], query: Query) -> Bool {
   outgoing.are_answers(sent, multicast_bundles(devices, query), unicast_bundles(devices, query))
 }
 
