@@ -51,7 +51,9 @@ pub type Device {
     } else {
       rename.label_of(@equipment.id, @label_number)
     }
-  claim every method except [resolve_conflict] { @label_number == old @label_number }
+  claim every method except [resolve_conflict, take_next_label] {
+    @label_number == old @label_number
+  }
 
   // A device is live only after three probes under its present label.
   claim if @is_live() { @has_probed() }
@@ -221,19 +223,31 @@ pub fn Device.resolve_conflict(edit self, labels_in_use: [Text]) -> Datagram? {
   // It says goodbye only to a label that it has probed for three times.
   claim result is none or (old self).has_ever_probed()
 
-  is_renamed = not @is_live()
-  goodbye = if is_renamed and @is_announced { @identity.rename_goodbye() } else { none }
-  @conflict_count = one_more_conflict(@conflict_count)
-  @restart(if @conflict_count >= many_conflicts { many_conflicts_wait_ms } else { 0 })
-  if is_renamed {
-    @label_number = rename.next_number(@equipment.id, @label_number, labels_in_use)
-    @identity = Frozen.of(Identity.new(@equipment, rename.numbered(@equipment.id, @label_number)))
-    @is_announced = false
-    @multicast_ages_ms = never_multicast
-    @history = proof_only(@history.after_rename())
+  if @is_live() {
+    @restart_after_conflict()
+    return none
   }
 
+  goodbye = if @is_announced { @identity.rename_goodbye() } else { none }
+  @restart_after_conflict()
+  @take_next_label(labels_in_use)
   goodbye
+}
+
+fn Device.restart_after_conflict(edit self) {
+  @conflict_count = one_more_conflict(@conflict_count)
+  @restart(if @conflict_count >= many_conflicts { many_conflicts_wait_ms } else { 0 })
+}
+
+// Nothing has been sent under the new label, so the device has to have just restarted.
+fn Device.take_next_label(edit self, labels_in_use: [Text]) {
+  proved require @pending?.step is some(:first_probe)
+
+  @label_number = rename.next_number(@equipment.id, @label_number, labels_in_use)
+  @identity = Frozen.of(Identity.new(@equipment, rename.numbered(@equipment.id, @label_number)))
+  @is_announced = false
+  @multicast_ages_ms = never_multicast
+  @history = proof_only(@history.after_rename())
 }
 
 // This stands alone so that the claim against panics can leave out just its overflow.
