@@ -37,33 +37,7 @@ pub fn Device.answer(edit self, query: Query) -> Reply {
   if not @is_live() { return Reply {} }
   var reply = @answers_to(query)
   @add_additional_records(query, edit reply)
-  for at, record in @identity.records {
-    invariant identical(self, Device { ..old self, multicast_ages_ms: @multicast_ages_ms })
-    invariant every i in 0..6 {
-      @multicast_ages_ms[i]
-        == if i < at and reply.multicast.records().has(@identity.records[i]) {
-          0
-        } else {
-          (old @multicast_ages_ms)[i]
-        }
-    }
-
-    if reply.multicast.has(record) { @multicast_ages_ms[at] = 0 }
-  }
-
-  prove every i in 0..6 {
-    @history.after_multicast(reply.multicast.records())
-      .gives_age(@identity.records[i], @multicast_ages_ms[i])
-  } by {
-    history.age_after_multicast(
-      @history,
-      reply.multicast.records(),
-      @identity.records[i],
-      (old @multicast_ages_ms)[i],
-    )
-  }
-
-  @history = proof_only(@history.after_multicast(reply.multicast.records()))
+  @note_multicast(reply.multicast)
   reply
 }
 
@@ -103,30 +77,59 @@ fn Device.add_additional_records(self, query: Query, edit reply: Reply) {
   for at, record in @identity.records {
     spec done = @identity.records[..at]
 
-    invariant reply.multicast.answers == @multicast_answers(query)
-    invariant reply.unicast.answers == @unicast_answers(query)
+    invariant @has_answers_to(query, reply)
     invariant reply.multicast.additional == done.filter(own => @adds_by_multicast(own, query))
     invariant reply.unicast.additional == done.filter(own => @adds_by_unicast(own, query))
 
-    prove reply.multicast.answers.has(record) == @multicasts(record, query)
-    prove reply.unicast.answers.has(record) == @unicasts(record, query)
-    if reply.multicast.answers.has(record) or reply.unicast.answers.has(record) { continue }
-    by_multicast = reply.multicast.answers.any(answer => @identity.brings(answer, record))
-      and @multicast_ages_ms[at] >= gap_ms(query)
-    by_unicast = reply.unicast.answers.any(answer => @identity.brings(answer, record))
-    prove (by_multicast and not suppression.is_known(record, query.known_answers))
-      == @adds_by_multicast(record, query)
-    prove (by_unicast and not suppression.is_known(record, query.known_answers))
-      == @is_brought(record, @unicast_answers(query), query)
-    if not (by_multicast or by_unicast) or suppression.knows(query.known_answers, record) {
-      continue
+    match @additional_route(at, query, reply) {
+      :multicast => reply.multicast.additional.push(record)
+      :unicast => reply.unicast.additional.push(record)
+      :left_out => {}
     }
+  }
+}
 
-    if by_multicast {
-      reply.multicast.additional.push(record)
-    } else {
-      reply.unicast.additional.push(record)
-    }
+type Route = multicast | unicast | left_out
+
+// How the device's record at this position goes, if it's an additional one in this reply (R18).
+fn Device.additional_route(self, at: Size, query: Query, reply: Reply) -> Route {
+  proved require at < @identity.records.size and @has_answers_to(query, reply)
+  claim (result is :multicast) == @adds_by_multicast(@identity.records[at], query)
+  claim (result is :unicast) == @adds_by_unicast(@identity.records[at], query)
+
+  record = @identity.records[at]
+  if reply.multicast.answers.has(record) or reply.unicast.answers.has(record) { return :left_out }
+  by_multicast = @answers_bring(reply.multicast, record) and @multicast_ages_ms[at] >= gap_ms(query)
+  if not by_multicast and not @answers_bring(reply.unicast, record) { return :left_out }
+  if suppression.knows(query.known_answers, record) { return :left_out }
+  if by_multicast { :multicast } else { :unicast }
+}
+
+fn Device.answers_bring(self, bundle: Bundle, record: Record) -> Bool {
+  bundle.answers.any(answer => @identity.brings(answer, record))
+}
+
+// Starts R10's gap for each record that's multicast.
+fn Device.note_multicast(edit self, sent: Bundle) {
+  proved require @is_live()
+  claim identical(self, Device {
+    ..old self,
+    multicast_ages_ms: @multicast_ages_ms,
+    history: proof_only((old @history).after_multicast(sent.records())),
+  })
+
+  reset_ages(edit @multicast_ages_ms, @identity.records, sent)
+  proof ages_stay_true(old self, sent.records(), @multicast_ages_ms)
+  @history = proof_only(@history.after_multicast(sent.records()))
+}
+
+fn reset_ages(edit ages_ms: [Int; 6], records: [Record; 6], sent: Bundle) {
+  claim every i, record in records {
+    ages_ms[i] == if sent.records().has(record) { 0 } else { (old ages_ms)[i] }
+  }
+
+  for at, record in records {
+    if sent.has(record) { ages_ms[at] = 0 }
   }
 }
 

@@ -90,7 +90,7 @@ pub type Device {
 
   // The history gains only what a step or an answer sends, and only the time that a TICK passes.
   // Only a rename clears its multicasts.
-  claim every method except [run_due_step, answer] {
+  claim every method except [run_due_step, answer, note_multicast] {
     @history.multicasts
       == if @label_number == old @label_number { old @history.multicasts } else { [] }
   }

@@ -21,6 +21,24 @@ proof fn listing_is_full(own: Device, query: Query) {
   }
 }
 
+// The ages still agree with the history, once those of the multicast records are 0.
+proof fn ages_stay_true(was: Device, sent: [Record], ages_ms: [Int; 6]) {
+  require every i, record in was.identity.records {
+    ages_ms[i] == if sent.has(record) { 0 } else { was.multicast_ages_ms[i] }
+  }
+
+  claim every i in 0..6 {
+    was.history.after_multicast(sent).gives_age(was.identity.records[i], ages_ms[i])
+  } by {
+    history.age_after_multicast(
+      was.history,
+      sent,
+      was.identity.records[i],
+      was.multicast_ages_ms[i],
+    )
+  }
+}
+
 // A record has one place at most, among the answers and additional records of both routes.
 pub proof fn reply_has_no_repeat(own: Device, query: Query, record: Record) {
   claim dns.copies_of(record, own.reply_to(query).records())

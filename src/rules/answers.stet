@@ -22,6 +22,12 @@ pub spec fn Device.reply_to(self, query: Query) -> Reply {
   }
 }
 
+// Whether the reply has the right answers, whatever its additional records are.
+spec fn Device.has_answers_to(self, query: Query, reply: Reply) -> Bool {
+  reply.multicast.answers == @multicast_answers(query)
+    and reply.unicast.answers == @unicast_answers(query)
+}
+
 spec fn Device.unicast_answers(self, query: Query) -> [Record] {
   @identity.records.filter(record => @unicasts(record, query))
 }
