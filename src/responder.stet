@@ -122,42 +122,18 @@ fn Responder.hear_query(edit self, query: Query) -> List<Transmission> {
 fn Responder.hear_response(edit self, records: [Record]) -> List<Transmission> {
   claim @is_after_response(old self, records, result)
 
-  // No response leaves a working device off apps' lists for more than 250 ms.
-  claim every device in @devices {
-    if device.is_withdrawn_by(records) {
-      device.packets_due(250) == [wire.response(device.identity.r1_records(), [])]
-    }
-  }
-
-  // Nor does one leave them listing a label that its device has lost.
-  claim every i, was in old @devices {
-    if was.is_listed() and @devices[i].identity.label != was.identity.label {
-      any packet in result { packet.bytes() == was.identity.rename_goodbye_bytes() }
-    }
+  // No response leaves a working device off apps' lists for more than 250 ms. Nor does one leave
+  // them listing a label that its device has lost.
+  claim announces_withdrawn_devices(@devices, records)
+  claim says_goodbye_to_lost_labels(old @devices, @devices, result) by {
+    no_goodbye_is_missing(old self, self, records, result)
   }
 
   goodbyes = resolve_conflicts(edit @devices, records)
   for edit device in @devices { device.hear_withdrawals(records) }  // None with a conflict is live.
-  spec resolved = @devices
+  spec before_steps = @devices
   probes = run_due_steps(edit @devices)
-  prove every i in 0..resolved.size {
-    labels_at_turn(old @devices, @devices, i) == labels_at_turn(old @devices, resolved, i)
-  }
-
-  proof flat_map_same(
-    resolved,
-    device => device.packets_due(0),
-    range_list(0, resolved.size),
-    i => new_probe(old @devices, @devices, records, i),
-  )
-  prove every i, was in old @devices {
-    if was.is_listed() and @devices[i].identity.label != was.identity.label {
-      any packet in goodbyes { packet.bytes() == was.identity.rename_goodbye_bytes() }
-    }
-  } by {
-    rename_goodbye_is_sent(old @devices, records, goodbyes, i)
-  }
-
+  proof steps_send_new_probes(old @devices, before_steps, @devices, records)
   goodbyes + probes
 }
 
@@ -257,10 +233,7 @@ fn labels_of(devices: [Device]) -> List<Text> { devices.map(device => device.ide
 // Runs at most one step of each device (R3).
 fn run_due_steps(edit devices: List<Device>) -> List<Transmission> {
   claim outgoing.are_multicasts(result, (old devices).flat_map(device => device.packets_due(0)))
-  claim devices.size == old devices.size
-  claim every i, was in old devices {
-    if was.is_due(0) { devices[i].is_after_step(was, 0) } else { identical(devices[i], was) }
-  }
+  claim are_after_steps(old devices, devices)
 
   var sent = List<Transmission>()
   for edit device in devices {

@@ -1,4 +1,5 @@
-// The lemmas that no reply to a query has a record twice, and that no goodbye is left out.
+// The lemmas that no reply to a query has a record twice, and that the reply to a response has just
+// the new probes and leaves no goodbye out.
 part of responder
 
 proof fn no_record_twice(devices: [Device], query: Query, record: Record) {
@@ -36,22 +37,51 @@ proof fn copies_add_up(earlier: [Device], last: Device, query: Query, record: Re
     == unicast_bundles(earlier, query) + unless_empty(reply.unicast)
 }
 
-proof fn rename_goodbye_is_sent(
-  devices: [Device],
-  records: [Record],
-  sent: [Transmission],
-  at: Int,
-) {
-  require 0 <= at < devices.size, outgoing.are_multicasts(sent, rename_goodbyes(devices, records))
-  claim if rename_goodbye_for(devices[at], records) is [bytes] {
-    any packet in sent { packet.bytes() == bytes }
+// After a response, the only steps that are due are the first probes of the devices that it has
+// restarted. Running them changes no label.
+proof fn steps_send_new_probes(was: [Device], heard: [Device], now: [Device], records: [Record]) {
+  require was.size == heard.size, are_after_steps(heard, now)
+  require every i, device in heard {
+    if was[i].is_in_conflict(records) {
+      device.is_restarted(device.conflict_wait_ms())
+    } else {
+      not device.is_due(0)
+    }
   }
 
-  if rename_goodbye_for(devices[at], records) is [bytes] {
-    earlier = rename_goodbyes(devices[..at], records)
-    prove devices == devices[..at] + [devices[at]] + devices[at + 1..]
-    prove rename_goodbyes(devices, records)
-      == earlier + [bytes] + rename_goodbyes(devices[at + 1..], records)
-    prove sent[earlier.size].bytes() == bytes
+  claim heard.flat_map(device => device.packets_due(0)) == new_probes(was, now, records)
+  claim every i in 0..was.size { labels_at_turn(was, now, i) == labels_at_turn(was, heard, i) }
+
+  flat_map_same(
+    heard,
+    device => device.packets_due(0),
+    range_list(0, heard.size),
+    i => new_probe(was, now, records, i),
+  )
+}
+
+proof fn no_goodbye_is_missing(
+  was: Responder,
+  now: Responder,
+  records: [Record],
+  sent: [Transmission],
+) {
+  require now.is_after_response(was, records, sent)
+  claim says_goodbye_to_lost_labels(was.devices, now.devices, sent)
+
+  packets = rename_goodbyes(was.devices, records) + new_probes(was.devices, now.devices, records)
+  prove outgoing.are_multicasts(sent, packets) and was.devices.size == now.devices.size
+  prove every i, device in was.devices {
+    if device.is_listed() and now.devices[i].identity.label != device.identity.label {
+      rename_goodbye_for(device, records) == [device.identity.rename_goodbye_bytes()]
+    }
+  }
+
+  prove every device in was.devices {
+    every bytes in rename_goodbye_for(device, records) { packets.has(bytes) }
+  }
+
+  prove every bytes in packets {
+    any packet in sent { packet.bytes() == bytes }
   }
 }

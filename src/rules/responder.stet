@@ -30,6 +30,31 @@ spec fn Responder.is_after_response(
     }
 }
 
+// Whether each device that these records withdraw has its announcement due within 250 ms.
+spec fn announces_withdrawn_devices(devices: [Device], records: [Record]) -> Bool {
+  every device in devices {
+    if device.is_withdrawn_by(records) {
+      device.packets_due(250) == [wire.response(device.identity.r1_records(), [])]
+    }
+  }
+}
+
+// Whether `sent` has a goodbye to each label that apps may list, and that its device has lost.
+spec fn says_goodbye_to_lost_labels(was: [Device], now: [Device], sent: [Transmission]) -> Bool {
+  was.size == now.size and every i, device in was {
+    if device.is_listed() and now[i].identity.label != device.identity.label {
+      any packet in sent { packet.bytes() == device.identity.rename_goodbye_bytes() }
+    }
+  }
+}
+
+// Whether each device that had a step due has run it, and the rest are untouched (R3).
+spec fn are_after_steps(was: [Device], now: [Device]) -> Bool {
+  was.size == now.size and every i, device in was {
+    if device.is_due(0) { now[i].is_after_step(device, 0) } else { identical(now[i], device) }
+  }
+}
+
 spec fn is_reply_to_query(sent: [Transmission], devices: [Device], query: Query) -> Bool {
   outgoing.are_answers(sent, multicast_bundles(devices, query), unicast_bundles(devices, query))
 }
