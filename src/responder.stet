@@ -71,13 +71,21 @@ pub fn Responder.remove(edit self, id: Id) -> List<Transmission> fails Refusal {
     if device.equipment.id == id {
       succeeds
         and identical(@devices, (old @devices).without(at))
-        and (result.is_empty() or device.has_ever_probed())
-        and result.is_empty() == device.history.multicasts.is_empty()
         and if device.is_live() or device.is_listed() {
           result is [:multicast(packet)] and packet.bytes == device.identity.removal_goodbye_bytes()
         } else {
           result.is_empty()
         }
+    }
+  }
+
+  // That claim is R15, and goes by the PTR. This one is about the harm, and goes by every record:
+  // there's a goodbye exactly if apps were multicast any, and only to a label that was probed for.
+  claim every device in old @devices {
+    if device.equipment.id == id {
+      succeeds
+        and result.is_empty() == device.history.multicasts.is_empty()
+        and (result.is_empty() or device.has_ever_probed())
     }
   }
 
@@ -167,8 +175,6 @@ pub fn Responder.status(self, id: Id) -> Status fails Refusal {
 
   @devices[@position_of(id)].status()
 }
-
-pub fn Responder.labels(self) -> List<Text> { labels_of(@devices) }
 
 fn Responder.position_of(self, id: Id) -> Size fails Refusal {
   @devices.find_where(device => device.equipment.id == id) else fail Refusal.not_found

@@ -69,6 +69,9 @@ fn with_settled(ids: [Id]) -> Responder {
   responder
 }
 
+// The labels in order of addition, for talk.tests.
+pub fn current_labels(responder: Responder) -> List<Text> { labels_of(responder.devices) }
+
 fn Responder.ask(
   edit self,
   questions: [Question],

@@ -17,6 +17,8 @@ const reply_batch_size = 16 << 10
 pub shared port Shared = SharedState<Responder>
 
 pub const options: listener.Options = listener.Options {
+  // This counts files besides the socket, and a connection opens none. The default of 1 would admit
+  // fewer hubs than the open files allow.
   files_per_connection: 0,
 
   // This decides how many hubs are admitted, so it has to cover the worst. A stalled hub holds its

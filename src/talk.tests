@@ -26,7 +26,7 @@ fn check_session(seed: Int, setting: Setting, length: Int) {
       expect fields[1..].all(field => is_fit_to_send(field))
     }
 
-    labels = shared_state.read(Shared, state => state.labels())
+    labels = shared_state.read(Shared, state => responder.current_labels(state))
     expect Set.of(labels).size == labels.size
   }
 }
@@ -87,7 +87,7 @@ test "each announced label gets exactly one goodbye, when its device loses it or
   var app = App {}
   for exchange in traffic.session(each(0..10), each(Setting.all), 300) {
     listed = app.labels.keys()
-    before = snapshot().labels()
+    before = responder.current_labels(snapshot())
     var goodbyes = List<Text>()
     for field in reply_to(exchange.line).split(' ') {
       hex = field.strip_prefix("M:") else continue
@@ -95,7 +95,7 @@ test "each announced label gets exactly one goodbye, when its device loses it or
     }
 
     // Another device may take a label in the very reply that says goodbye to it.
-    now = snapshot().labels()
+    now = responder.current_labels(snapshot())
     lost = listed.filter(
       label => not now.has(label)
         or (now.size == before.size and now.find(label) != before.find(label))
@@ -190,5 +190,5 @@ test "when two hubs with one live label meet, an app ends up listing just their 
   }
 
   pass_time(edit hubs, edit app, 5000)
-  expect app.labels.keys().sorted() == hubs.flat_map(hub => hub.labels()).sorted()
+  expect app.labels.keys().sorted() == hubs.flat_map(hub => responder.current_labels(hub)).sorted()
 }

@@ -42,6 +42,9 @@ fn compare(ours: [Entry], theirs: [Entry]) -> Outcome {
 }
 
 // Two hosts never both back off, and never both keep the name unless their records are the same.
+// This covers any two lists, such as that of a rival with other software, but only at one name.
+// identity.exactly_one_loses starts from the probes' bytes and covers both names, but only for two
+// devices like ours.
 pub proof fn exactly_one_backs_off(a: [Entry], b: [Entry]) {
   claim (decide(a, b) is :lose) == (decide(b, a) is :win)
   claim if decide(a, b) is :tie { is_permutation(a, b) }
