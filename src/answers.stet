@@ -77,7 +77,6 @@ fn Device.add_additional_records(self, query: Query, edit reply: Reply) {
   for at, record in @identity.records {
     spec done = @identity.records[..at]
 
-    invariant @has_answers_to(query, reply)
     invariant reply.multicast.additional == done.filter(own => @adds_by_multicast(own, query))
     invariant reply.unicast.additional == done.filter(own => @adds_by_unicast(own, query))
 

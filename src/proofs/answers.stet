@@ -30,6 +30,7 @@ proof fn ages_stay_true(was: Device, sent: [Record], ages_ms: [Int; 6]) {
   claim every i in 0..6 {
     was.history.after_multicast(sent).gives_age(was.identity.records[i], ages_ms[i])
   } by {
+    // Each record keeps its age, unless it was just sent.
     history.age_after_multicast(
       was.history,
       sent,

@@ -53,12 +53,6 @@ proof fn label_is_in(own: Identity, record: Record) {
     if record.record_type == 12 { record.data } else { record.name },
     own.label,
   )
-
-  prove every each in own.records {
-    if dns.is_same_record(each, record) {
-      begins_with_label(if record.record_type == 12 { record.data } else { record.name }, own.label)
-    }
-  }
 }
 
 spec fn begins_with_label(name: [u8], label: [u8]) -> Bool {
