@@ -57,7 +57,7 @@ A reply may have several packets, or none. The hub turns each from hex into byte
 - **Packets.** Every packet in a reply is well formed and at most 1400 bytes.
 - **Safety.** A refused command changes nothing, and only TICK moves the devices' clock. Neither parsing a line or a packet nor acting on it can panic, unless a device's count of conflicts or its rename number overflows, near 2^63.
 
-No proof covers running out of memory, or can tell whether the hub transmits what it's given.
+No proof covers running out of memory, or can tell whether the hub transmits what it's given. In the rest of the code, overflow and indexes are checked at run time. A failed check in a command would close that one connection, and drop any change that it interrupted.
 
 ## What's only tested
 `stet test --scripts` runs these tests.
@@ -65,7 +65,7 @@ No proof covers running out of memory, or can tell whether the hub transmits wha
 - **Reading and replying.** It's only tested that the server reads each line and each packet correctly, refuses those that are malformed or too long, runs the right command once, and sends back its result, including all that STATUS says. Generated sessions, with damaged lines and packets among them, get the same replies as a separate, plain model of the spec.
 - **Two hubs on one network.** When both use one id, their devices end up live under different labels, and an app ends up listing just the live ones.
 - **Connections.** Hubs that are silent, stall or shut down their sending side still get every reply, and hold up nobody. The finished lines of one that disconnects still run. A connection that begins as HTTP, TLS or STUN runs no command.
-- **Load.** The built server handles 64 devices, 9000-byte packets and 500 clients. While 100 clients flood it, other hubs are answered within two seconds. When it's short of memory or open files, the hubs that have finished a line keep their places.
+- **Load.** The built server handles 64 devices, 9000-byte packets and 500 clients. While 100 clients flood it, other hubs are answered within two seconds. When it's full, with 16 MB of memory or 256 open files, the hubs that have finished a line keep their places.
 - **Starting and stopping.** The server prints its first line, exits with the right codes, and stops on SIGTERM or SIGINT.
 
 One more test stalls hubs for seven real minutes, so that command leaves it out. After `stet build`, run it by `PROGRAM=$PWD/tmp/main PORT=5300 stet run slow/stalls.stet`.
